@@ -1,0 +1,32 @@
+// These tests find every route by themselves. Each feature's own scenes are beside its module.
+import server/access_test { Customer }
+import server/request_search
+import server/scenarios { anonymous }
+import server/two_worlds
+import ./scenes { log_in, sign_up, with_server }
+
+// If a test below can't make a route's request work, send that route one here.
+fn set_up_shop(name: Str) -> Customer {
+  (owner, spare) = (sign_up(name), log_in(name))
+  Customer { people: [owner], leavers: [(spare, spare.new_request("POST", "/logout", ""))] }
+}
+
+test "each route keeps shops apart" with scenarios {
+  set_time_limit(5m)
+  access_test.run(with_server, set_up_shop)
+}
+
+test "no sequence of requests breaks a rule" (seed: request_search.Seed) with scenarios {
+  request_search.run(with_server, seed, set_up_shop)
+}
+
+test "nobody else can tell what Ann has done" with scenarios {
+  two_worlds.run(with_server, worlds => {
+    (ann, bo) = (set_up_shop("ann").people[0], set_up_shop("bo").people[0])
+    _ = worlds.secretly(
+      owner: ann,
+      outsiders: [bo, anonymous()],
+      () => ann.put("/shop", `{"tolerance_deg":0.25}`),
+    )
+  })
+}
