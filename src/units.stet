@@ -3,5 +3,26 @@
 
 pub type Degrees = Decimal(2)
 
+// The angle between a part's two flanges, so a flat sheet has 180.
+pub type Angle = Degrees where 0 <= it <= 180
+
 // How far from its target, either way, a predicted angle may be.
 pub type Tolerance = Degrees where 0.01 <= it <= 10
+
+// How far past 90° a right angle has to be bent, for it to spring back to 90°. Other bends spring
+// back in proportion. It's negative for a press that bends further than the geometry says.
+pub type Springback = Degrees where -10 <= it <= 45
+
+// The angle between the faces of a die's V.
+pub type DieAngle = Degrees where 20 <= it <= 170
+
+pub type Millimetres = Decimal(3)
+pub type Thickness = Millimetres where 0.01 <= it <= 200
+pub type Radius = Millimetres where 0 <= it <= 1000
+pub type Opening = Millimetres where 1 <= it <= 1000
+
+// The ram moves in hundredths of a millimetre.
+pub type RamTravel = Decimal(2)
+
+// How far the punch has gone since it first touched the sheet.
+pub type Depth = RamTravel where 0 <= it <= 1000

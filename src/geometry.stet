@@ -1,0 +1,90 @@
+// The angle that a sheet takes at each depth of the punch.
+//
+// The sheet wraps the punch's nose, and a straight flank runs from there to each of the die's
+// shoulders. The two shoulders may differ, so each flank has its own tilt, and the bend is their
+// sum.
+import math { pi }
+import extra/dual { Dual, Elementary }
+import ./units { Depth, DieAngle, Opening, Radius, RamTravel, Springback, Thickness }
+
+// A sheet's thickness and the shape of its tooling. `v_opening` is measured between the corners
+// that the V would have if its shoulders weren't rounded.
+pub data Setup {
+  thickness: Thickness,
+  punch_radius: Radius,
+  v_opening: Opening,
+  die_angle: DieAngle,
+  left_shoulder: Radius,
+  right_shoulder: Radius,
+}
+
+// One side of the sheet. The punch's nose and the shoulder are circles, and the flank touches both.
+// - `span`: how far the shoulder's centre is to the side of the nose's.
+// - `offset`: how far apart those centres are across the flank, which is both radii and the sheet.
+type Flank { span: F64, offset: F64 }
+
+// How steep the faces of the V are, in radians.
+fn Setup.face_tilt(self) -> F64 { (90.0 - F64(@die_angle) / 2.0).to_radians() }
+
+fn Setup.flank(self, shoulder: Radius) -> Flank {
+  Flank {
+    span: F64(@v_opening) / 2.0 + F64(shoulder) * (@face_tilt() / 2.0).tan(),
+    offset: F64(@punch_radius) + F64(@thickness) + F64(shoulder),
+  }
+}
+
+// The flank's tilt in radians, with the punch `depth` millimetres down.
+fn Flank.tilt<T: Elementary>(self, depth: T) -> T {
+  rise = @offset - depth  // of the nose's centre above the shoulder's
+  length = (@span * @span - depth * (2.0 * @offset - depth)).sqrt()
+  (@offset / length).atan() - (rise / @span).atan()
+}
+
+// The inverse of `tilt`.
+fn Flank.depth_at(self, tilt: F64) -> F64 {
+  @span * tilt.tan() - @offset * (1.0 / tilt.cos() - 1.0)
+}
+
+// A part's angle in degrees, and how much that changes for each millimetre of depth.
+pub data Prediction { angle: F64, slope: F64 }
+
+// Predicts the angle that's left once the punch lifts. `depth` mustn't be past `deepest_stroke`.
+pub fn Setup.predict(self, springback: Springback, depth: Depth) -> Prediction {
+  [at] = Dual.variables([F64(depth)])
+  loaded = @flank(@left_shoulder).tilt(at) + @flank(@right_shoulder).tilt(at)
+  kept = 90.0 / (90.0 + F64(springback))
+  angle = 180.0 - loaded * (kept * 180.0 / pi)
+  Prediction { angle: angle.v, slope: angle.d[0] }
+}
+
+// What keeps the punch from going deeper.
+// - `bottoms_out`: a flank would lie on the face of the V.
+// - `pinches`: the nose would crush the sheet against a shoulder.
+pub type Limit = safe_depth | bottoms_out | pinches
+
+pub data Stroke { depth: Depth, limit: Limit }
+
+// Returns the deepest stroke that's safe, and is still an air bend.
+pub fn Setup.deepest_stroke(self, safe_depth: Depth) -> Stroke {
+  claim result.depth <= safe_depth
+  claim (result.limit is :safe_depth) == (result.depth == safe_depth)
+
+  var deepest = Stroke { depth: safe_depth, limit: :safe_depth }
+  for shoulder in [@left_shoulder, @right_shoulder] {
+    flank = @flank(shoulder)
+    pinches = flank.span < flank.offset * @face_tilt().sin()
+    last_tilt = if pinches { (flank.span / flank.offset).asin() } else { @face_tilt() }
+
+    // The slope is infinite at a pinch, so stop short of contact by more than rounding could add.
+    hundredths = (flank.depth_at(last_tilt) * 100.0 - 1e-6).floor().to_int()
+      else panic("a flank's tilt is under 90°")
+    if hundredths < deepest.depth.units {
+      deepest = Stroke {
+        depth: RamTravel.units(hundredths),
+        limit: if pinches { :pinches } else { :bottoms_out },
+      }
+    }
+  }
+
+  deepest
+}

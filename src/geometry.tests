@@ -1,0 +1,82 @@
+import ./samples { v16 }
+
+// A slow model, which finds a flank's tilt in degrees by another route. It hangs a line from the
+// outside of the sheet at the nose, and tilts it until it clears the shoulder.
+fn model_tilt(setup: Setup, shoulder: Radius, depth: Depth) -> F64 {
+  (outer, radius) = (F64(setup.punch_radius) + F64(setup.thickness), F64(shoulder))
+
+  // The shoulder's centre is one radius from the top of the die, and one from the face of the V.
+  half_v = (F64(setup.die_angle) / 2.0).to_radians()
+  centre_x = F64(setup.v_opening) / 2.0 + radius / half_v.cos() - radius * half_v.tan()
+  for ten_thousandths in 0..900_000 by 10 {
+    tilt = (F64(ten_thousandths) / 1e4).to_radians()
+    (x, y) = (outer * tilt.sin(), outer - F64(depth) - outer * tilt.cos())
+    clearance = (centre_x - x) * tilt.sin() + (y + radius) * tilt.cos()
+    if clearance >= radius { return F64(ten_thousandths) / 1e4 }
+  }
+
+  panic("the sheet doesn't fit")
+}
+
+fn some_depth(setup: Setup, share: u8) -> Depth {
+  RamTravel.units(setup.deepest_stroke(1000).depth.units * Int(share) / 255)
+}
+
+test "with sharp tools and a foil, half the opening makes a right angle" {
+  foil = Setup {
+    thickness: 0.01,
+    punch_radius: 0,
+    v_opening: 100,
+    die_angle: 60,
+    left_shoulder: 0,
+    right_shoulder: 0,
+  }
+
+  expect (foil.predict(0, 50).angle - 90.0).abs() < 0.01
+}
+
+test "a right angle that's overbent by the springback ends at 90°" {
+  // By hand, 92° of bend takes 8.637 × tan 46° − 4.5 × (1 / cos 46° − 1) = 6.966 mm.
+  expect (v16.predict(0, 6.96).angle - 88.05).abs() < 0.02
+  expect (v16.predict(2, 6.96).angle - 90.05).abs() < 0.02
+}
+
+test "an untouched sheet is flat" (setup: Setup, springback: Springback) {
+  expect setup.predict(springback, 0).angle == 180.0
+}
+
+test "the angle agrees with a slow model" (setup: Setup, share: u8) {
+  depth = some_depth(setup, share)
+  (left, right) = (setup.left_shoulder, setup.right_shoulder)
+  bend = model_tilt(setup, left, depth) + model_tilt(setup, right, depth)
+  expect (setup.predict(0, depth).angle - (180.0 - bend)).abs() <= 0.0021
+}
+
+test "each step closes the angle, by what the slope says" (
+  setup: Setup,
+  springback: Springback,
+  share: u8,
+) {
+  depth = some_depth(setup, share)
+  if depth == 0 { return }
+  (above, below) = (setup.predict(springback, depth - 0.01), setup.predict(springback, depth))
+  expect 0.0 <= below.angle < above.angle <= 180.0
+
+  // The slope may peak between the two, but not by much.
+  actual = (below.angle - above.angle) / 0.01
+  expect min(above.slope, below.slope) * 1.05 <= actual <= max(above.slope, below.slope) * 0.95
+}
+
+test "the stroke ends at whichever limit comes first" {
+  expect v16.deepest_stroke(5) == Stroke { depth: 5, limit: :safe_depth }
+  expect v16.deepest_stroke(6.96) == Stroke { depth: 6.96, limit: :safe_depth }
+  expect v16.deepest_stroke(20) == Stroke { depth: 6.96, limit: :bottoms_out }
+
+  // The nose and the sheet make a circle of radius 10, which rests in a gap of 12 at a depth of 2.
+  wide = Setup { ..v16, punch_radius: 8, v_opening: 12, left_shoulder: 0, right_shoulder: 0 }
+  expect wide.deepest_stroke(20) == Stroke { depth: 1.99, limit: :pinches }
+}
+
+test "no stroke bends a sheet past the die's own angle" (setup: Setup) {
+  expect setup.predict(0, setup.deepest_stroke(1000).depth).angle > F64(setup.die_angle)
+}

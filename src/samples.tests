@@ -1,0 +1,12 @@
+// Tooling that several modules' tests share.
+import ./geometry { Setup }
+
+// A 2 mm sheet on a 16 mm die.
+pub const v16 = Setup {
+  thickness: 2,
+  punch_radius: 1,
+  v_opening: 16,
+  die_angle: 88,
+  left_shoulder: 1.5,
+  right_shoulder: 1.5,
+}
