@@ -26,3 +26,9 @@ pub type RamTravel = Decimal(2)
 
 // How far the punch has gone since it first touched the sheet.
 pub type Depth = RamTravel where 0 <= it <= 1000
+
+// Converts a predicted angle, which the geometry keeps between flat and folded.
+pub fn to_angle(degrees: F64, rounding: Round) -> Angle {
+  rounded = Degrees.from_float(degrees, rounding) else panic("a predicted angle is a number")
+  Angle.of(rounded) else panic("a predicted angle is between 0° and 180°")
+}

@@ -1,0 +1,64 @@
+import ./samples { v16 }
+import ./units { Degrees }
+
+const usual = Conditions { setup: v16, safe_depth: 8, springback: 1.5, tolerance: 0.5 }
+
+// The depths are worked out by hand, from the formula for a die whose shoulders are alike.
+test "usual bends get their depths" {
+  expect usual.solve(90) == :solved(6.92, 89.97)
+  expect usual.solve(135) == :solved(3.26, 135)
+  expect usual.solve(180) == :solved(0, 180)
+}
+
+test "more springback takes more depth" {
+  :solved(plain, _) = usual.solve(100) else panic("it's in reach")
+  :solved(springy, _) = Conditions { ..usual, springback: 5 }.solve(100) else panic("it's in reach")
+  expect springy > plain
+}
+
+test "a bend that's too sharp is refused, even if the deepest stroke is within tolerance" {
+  shallow = Conditions { ..usual, safe_depth: 6.9 }
+  expect shallow.solve(90) == :refused(:too_sharp(:safe_depth), 90.18)
+  expect shallow.solve(90.18) == :solved(6.9, 90.17)
+  expect usual.solve(0) == :refused(:too_sharp(:bottoms_out), 89.57)
+}
+
+test "a bend is refused if the ram's steps are too coarse for the tolerance" {
+  fine = Conditions { ..usual, tolerance: 0.02 }
+  expect fine.solve(90) == :refused(:between_steps, 89.97)
+  expect Conditions { ..fine, tolerance: 0.03 }.solve(90) == :solved(6.92, 89.97)
+}
+
+test "the solver agrees with trying every depth" (conditions: Conditions, target: Angle) {
+  set_time_limit(120s)
+  deepest = conditions.setup.deepest_stroke(conditions.safe_depth)
+  angles = List.filled_by(deepest.depth.units + 1, step => {
+    conditions.setup.predict(conditions.springback, RamTravel.units(step)).angle
+  })
+
+  best = angles.find_min_by(angle => (angle - F64(target)).abs()) else panic("0 is a depth")
+  hundredths = angles[best] * 100.0
+  miss = (hundredths - F64(target.units)).abs()
+
+  match conditions.solve(target) {
+    :solved(depth, predicted) => {
+      expect depth.units == best and (F64(predicted.units) - hundredths).abs() <= 0.5
+      expect miss <= F64(conditions.tolerance.units) + 0.5
+      expect angles.any(angle => angle <= F64(target))
+    }
+    :refused(:too_sharp(_), nearest) => {
+      expect angles.all(angle => angle > F64(target))
+      expect 0.0 <= F64(nearest.units) - hundredths < 1.0
+    }
+    :refused(:between_steps, nearest) => {
+      expect (F64(nearest.units) - hundredths).abs() <= 0.5
+      expect miss >= F64(conditions.tolerance.units) + 0.5
+    }
+  }
+}
+
+test "asking for the nearest reachable angle gets a depth" (conditions: Conditions, target: Angle) {
+  if conditions.solve(target) is :refused(_, nearest) {
+    expect conditions.solve(nearest) is :solved(_, _)
+  }
+}
