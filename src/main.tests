@@ -3,11 +3,12 @@ import server/access_test { Customer }
 import server/request_search
 import server/scenarios { anonymous }
 import server/two_worlds
-import ./scenes { log_in, sign_up, with_server }
+import ./scenes { log_in, sign_up, steel, with_server }
 
 // If a test below can't make a route's request work, send that route one here.
 fn set_up_shop(name: Str) -> Customer {
   (owner, spare) = (sign_up(name), log_in(name))
+  _ = owner.put("/materials/{name}-steel", steel)
   Customer { people: [owner], leavers: [(spare, spare.new_request("POST", "/logout", ""))] }
 }
 

@@ -2,6 +2,10 @@
 import server/scenarios { TestClient, anonymous, as_user }
 import ./main
 
+pub const steel = """
+  \{"min_springback_deg":1,"initial_springback_deg":1.5,"max_springback_deg":3,"max_step_deg":0.5}
+  """
+
 pub fn with_server(scene: fn()) { scenarios.run(main.main, scene) }
 
 pub fn sign_up(name: Str) -> TestClient {

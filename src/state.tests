@@ -1,18 +1,36 @@
 // These tests break each rule in `State.rules` on purpose. The routes never do, so nothing else
 // would notice if a rule were weakened or removed.
 
+const steel = Material { lowest: 1, initial: 1.5, highest: 3, max_step: 0.5 }
+
 // Returns whether the rules let `shop` make this edit to Ann's rows.
 fn is_allowed(shop: Str, make_edit: fn(edit State)) -> Bool {
   var before = State {}
   before.shops.put("ann", Private("ann", Shop {}))
+  add_material(edit before, "S235")
   var after = copy before, tx = saved_state.fake_tx(shop, Moment.epoch())
   make_edit(edit after)
   saved_state.run_rules(before, after, edit tx)
   tx.broken_rule is none
 }
 
+fn add_material(edit state: State, name: Str) {
+  state.materials.put(("ann", name), Private("ann", steel))
+}
+
 test "a shop can change only its own settings" {
   expect is_allowed("ann", state => state.shops.remove("ann"))
   expect not is_allowed("bo", state => state.shops.remove("ann"))
   expect not is_allowed("bo", state => state.shops.put("bo", Private("ann", Shop {})))
+}
+
+test "a shop can change only its own materials" {
+  expect is_allowed("ann", state => add_material(edit state, "S355"))
+  expect not is_allowed("bo", state => add_material(edit state, "S355"))
+  expect not is_allowed("bo", state => state.materials.remove(("ann", "S235")))
+}
+
+test "a shop has at most 1,000 materials" {
+  expect is_allowed("ann", state => for i in 1..1_000 { add_material(edit state, "{i}") })
+  expect not is_allowed("ann", state => for i in 1..1_001 { add_material(edit state, "{i}") })
 }

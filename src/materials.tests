@@ -1,0 +1,28 @@
+import server/scenarios
+import ./scenes { sign_up, steel, with_server }
+
+test "a shop's materials are saved, listed in pages and deleted" with scenarios {
+  with_server(() => {
+    ann = sign_up("ann")
+    for name in ["S235", "1.4301"] { expect ann.put("/materials/{name}", steel).status() == 200 }
+
+    first = ann.get("/materials?limit=1")
+    expect first.text_at("items.0.name") == "1.4301"
+    expect first.json_at("items.0.initial_springback_deg") == "1.50"
+    expect ann.get("/materials?from={first.text_at("next")}").text_at("items.0.name") == "S235"
+
+    expect ann.delete("/materials/S235").status() == 204
+    expect ann.delete("/materials/S235").status() == 404
+    expect ann.get("/materials").int_at("items.size") == 1
+  })
+}
+
+test "a material with impossible bounds or a long name is refused" with scenarios {
+  with_server(() => {
+    ann = sign_up("ann")
+    expect ann.put("/materials/S235", steel.replace("1.5", "3.01")).status() == 400
+    expect ann.put("/materials/S235", steel.replace("1.5", "0.99")).status() == 400
+    expect ann.put("/materials/{"x".repeat(65)}", steel).status() == 400
+    expect ann.get("/materials").int_at("items.size") == 0
+  })
+}
