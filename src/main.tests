@@ -3,13 +3,20 @@ import server/access_test { Customer }
 import server/request_search
 import server/scenarios { anonymous }
 import server/two_worlds
-import ./scenes { log_in, sign_up, steel, with_server }
+import ./scenes { create_key, log_in, sign_up, steel, with_key, with_server }
 
 // If a test below can't make a route's request work, send that route one here.
 fn set_up_shop(name: Str) -> Customer {
   (owner, spare) = (sign_up(name), log_in(name))
   _ = owner.put("/materials/{name}-steel", steel)
-  Customer { people: [owner], leavers: [(spare, spare.new_request("POST", "/logout", ""))] }
+  (planner, old_key) = (with_key(name, create_key(owner)), create_key(owner))
+  Customer {
+    people: [owner, planner],
+    leavers: [
+      (spare, spare.new_request("POST", "/logout", "")),
+      (with_key(name, old_key), owner.new_request("DELETE", "/keys/{old_key.text_at("id")}", "")),
+    ],
+  }
 }
 
 test "each route keeps shops apart" with scenarios {

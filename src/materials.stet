@@ -6,12 +6,13 @@ import server/http { Request, Response, SignedIn }
 import server/private_rows { Private }
 import server/verbs { Verbs }
 import ./access
+import ./keys { keys_allowed }
 import ./paging { Page, Wanted }
 import ./springback { Material }
 import ./state { MaterialName, database }
 
 pub fn add_routes(edit router: http.Router<Text>) {
-  router.read("GET /materials", list)
+  router.with(keys_allowed, group => group.read("GET /materials", list))
 
   // allow(mass-assignment): the shop sets every field of a material
   router.write("PUT /materials/:name", put)

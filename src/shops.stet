@@ -4,11 +4,12 @@ import server/http { Request, Response, SignedIn }
 import server/private_rows { Private }
 import server/verbs { Verbs }
 import ./access
+import ./keys { keys_allowed }
 import ./state { Shop, database }
 import ./units { Tolerance }
 
 pub fn add_routes(edit router: http.Router<Text>) {
-  router.read("GET /shop", show)
+  router.with(keys_allowed, group => group.read("GET /shop", show))
   router.write("PUT /shop", change)
 }
 
