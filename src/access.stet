@@ -2,7 +2,9 @@
 import server/http
 import server/private_rows { Private, Reader }
 import server/saved_state { Tx }
-import ./state { Shop, State }
+import ./parts { Part }
+import ./springback { Material }
+import ./state { Job, Shop, State }
 
 // The shop that some work is for.
 pub check Viewer { reader: Reader }
@@ -32,4 +34,17 @@ pub fn Viewer.open<T: Copy + Owned>(self, stored: Private<T>) -> T {
 pub fn Viewer.shop(self, state: State) -> Shop {
   stored = state.shops.get(@shop_id()) else return Shop {}
   @open(stored)
+}
+
+pub fn Viewer.material(self, state: State, name: Str) -> Material? {
+  @open(try state.materials.get((@shop_id(), name)))
+}
+
+pub fn Viewer.job(self, state: State, id: Str) -> Job? {
+  @open(try state.jobs.get((@shop_id(), id)))
+}
+
+// A job's parts, in the order that they were sent.
+pub fn Viewer.parts(self, state: State, job: Str) -> List<Part> {
+  state.parts.all().under((@shop_id(), job)).values().map(stored => @open(stored))
 }

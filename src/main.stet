@@ -12,6 +12,7 @@ import server/private_rows
 import server/saved_state
 import ./access
 import ./accounts
+import ./bend_jobs
 import ./keys
 import ./materials
 import ./shops
@@ -25,6 +26,7 @@ fn add_routes(edit router: http.Router<Text>) {
   keys.add_routes(edit router)
   shops.add_routes(edit router)
   materials.add_routes(edit router)
+  bend_jobs.add_routes(edit router)
   router.health("/healthz", () => true)
 }
 

@@ -3,13 +3,16 @@ import server/access_test { Customer }
 import server/request_search
 import server/scenarios { anonymous }
 import server/two_worlds
-import ./scenes { create_key, log_in, sign_up, steel, with_key, with_server }
+import ./scenes { bracket, create_key, log_in, sign_up, steel, submit_job, with_key, with_server }
 
 // If a test below can't make a route's request work, send that route one here.
 fn set_up_shop(name: Str) -> Customer {
   (owner, spare) = (sign_up(name), log_in(name))
   _ = owner.put("/materials/{name}-steel", steel)
   (planner, old_key) = (with_key(name, create_key(owner)), create_key(owner))
+  _ = submit_job(planner, [
+    bracket("90,45").replace("bracket", name).replace("S235", "{name}-steel"),
+  ])
   Customer {
     people: [owner, planner],
     leavers: [

@@ -24,3 +24,26 @@ pub fn create_key(shop: TestClient) -> Reply {
 pub fn with_key(name: Str, key: Reply) -> TestClient {
   as_user(name).with_header("authorization", "Bearer {key.text_at("key")}")
 }
+
+// Returns the planning software of a new shop, which has `steel` as "S235".
+pub fn open_shop(name: Str) -> TestClient {
+  owner = sign_up(name)
+  expect owner.put("/materials/S235", steel).status() == 200
+  with_key(name, create_key(owner))
+}
+
+// A part of 2 mm S235 on a 16 mm die. `targets` is a list such as "90,135".
+pub fn bracket(targets: Str) -> Text {
+  `{"name":"bracket","material":"S235","thickness_mm":2,"punch_radius_mm":1,`
+    + `"die":{"v_opening_mm":16,"shoulder_radii_mm":[1.5,1.5],"safe_depth_mm":8},`
+    + "\"targets_deg\":[{targets}]}"
+}
+
+pub fn job_of(parts: [Text]) -> Text { "\{\"parts\":[{parts.join(",")}]}" }
+
+// Returns the job's id.
+pub fn submit_job(shop: TestClient, parts: [Text]) -> Text {
+  reply = shop.post("/jobs", job_of(parts))
+  expect reply.status() == 202
+  reply.text_at("id")
+}

@@ -1,6 +1,9 @@
 // These tests break each rule in `State.rules` on purpose. The routes never do, so nothing else
 // would notice if a rule were weakened or removed.
+import ./samples { v16 }
+import ./solver { Conditions }
 
+const usual = Conditions { setup: v16, safe_depth: 8, springback: 1.5, tolerance: 0.5 }
 const steel = Material { lowest: 1, initial: 1.5, highest: 3, max_step: 0.5 }
 
 // Returns whether the rules let `shop` make this edit to Ann's rows.
@@ -33,4 +36,22 @@ test "a shop can change only its own materials" {
 test "a shop has at most 1,000 materials" {
   expect is_allowed("ann", state => for i in 1..1_000 { add_material(edit state, "{i}") })
   expect not is_allowed("ann", state => for i in 1..1_001 { add_material(edit state, "{i}") })
+}
+
+fn add_parts(edit state: State, count: Int) {
+  part = Private("ann", Part { name: "", material: "S235", conditions: usual, bends: [] })
+  for index in 0..count { state.parts.put(("ann", "job", index), part) }
+}
+
+test "a shop can change only its own jobs and parts" {
+  job = Private("ann", Job { created_at: Moment.epoch() })
+  expect is_allowed("ann", state => state.jobs.put(("ann", "job"), job))
+  expect not is_allowed("bo", state => state.jobs.put(("ann", "job"), job))
+  expect not is_allowed("bo", state => add_parts(edit state, 1))
+}
+
+test "a shop has at most 100,000 parts" {
+  set_time_limit(120s)
+  expect is_allowed("ann", state => add_parts(edit state, 100_000))
+  expect not is_allowed("ann", state => add_parts(edit state, 100_001))
 }

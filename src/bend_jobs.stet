@@ -1,0 +1,83 @@
+// The routes that take jobs and return their setup sheets.
+import error
+import server/http { Accepted, Reply, Request, Response, SignedIn }
+import server/private_rows { Private }
+import server/verbs { Verbs }
+import ./access { Viewer }
+import ./keys { keys_allowed }
+import ./paging { Page, Wanted }
+import ./parts { Bend, Part }
+import ./solver { Conditions }
+import ./state { Job, State, database }
+import ./wire { JobView, NewJob, NewPart }
+
+pub fn add_routes(edit router: http.Router<Text>) {
+  router.with(keys_allowed, group => {
+    group.with(http.Options { max_body: 4_000_000 }, large => large.write("POST /jobs", submit))
+    group.read("GET /jobs", list)
+    group.read("GET /jobs/:id", show)
+    group.write("DELETE /jobs/:id", delete)
+  })
+}
+
+fn submit(caller: SignedIn<Text>, request: Request, new: NewJob) -> Response {
+  database.write(request, caller, (state, tx) => {
+    (viewer, id) = (access.writer_for(tx), tx.new_id())
+    for index, sent in new.parts {
+      part = new_part(state, viewer, sent) else fail unknown_material(index)
+      state.parts.insert((tx.user_id, id, index), Private(tx.user_id, part))
+    }
+
+    job = Job { created_at: tx.now }
+    state.jobs.insert((tx.user_id, id), Private(tx.user_id, job))
+    Accepted(wire.job_view(id, job)).respond()
+  })
+}
+
+// Returns none if the shop has no such material.
+fn new_part(state: State, viewer: Viewer, sent: NewPart) -> Part? {
+  material = try viewer.material(state, sent.material)
+  conditions = Conditions {
+    setup: sent.setup(),
+    safe_depth: sent.die.safe_depth_mm,
+    springback: material.initial,
+    tolerance: viewer.shop(state).tolerance,
+  }
+
+  bends = sent.targets_deg.map(target => Bend { target })
+  Part { name: sent.name, material: sent.material, conditions, bends }
+}
+
+fn unknown_material(part: Int) -> error.Error {
+  refusal = error.new(422, "isn't one of the shop's materials", code: "unknown_material")
+  error.with_field(refusal, "parts[{part}].material")
+}
+
+fn list(caller: SignedIn<Text>, request: Request, wanted: Wanted) -> Page<JobView> {
+  database.read(request, state => {
+    viewer = access.viewer_for(caller)
+    newest_first = state.jobs.all().under(viewer.shop_id()).reversed()
+    page = newest_first.page(wanted.from, wanted.limit, ((_, id), stored) => {
+      wire.job_view(id, viewer.open(stored))
+    })
+
+    Page { items: page.items, next: page.next }
+  })
+}
+
+fn show(caller: SignedIn<Text>, request: Request, id: Str) -> JobView {
+  database.read(request, state => {
+    viewer = access.viewer_for(caller)
+    job = error.found(viewer.job(state, id))
+    JobView { ..wire.job_view(id, job), parts: viewer.parts(state, id).map(wire.part_view) }
+  })
+}
+
+fn delete(caller: SignedIn<Text>, request: Request, id: Str) -> Response {
+  database.write(request, caller, (state, tx) => {
+    if not state.jobs.has((tx.user_id, id)) { fail error.not_found() }
+    state.jobs.remove((tx.user_id, id))
+    _ = state.parts.remove_range(:under((tx.user_id, id)))
+    http.empty(204)
+  })
+}

@@ -1,0 +1,87 @@
+// The JSON of a job: what planning software sends, and the setup sheet that it gets back.
+import json { Json }
+import ./geometry { Setup }
+import ./parts { Bend, Part }
+import ./state { Job, MaterialName }
+import ./units { Angle, Depth, DieAngle, Opening, Radius, Springback, Thickness, Tolerance }
+
+pub type PartName = Text where it.size <= 200
+pub type Targets = List<Angle> where 1 <= it.size <= 50, "must have 1 to 50 angles"
+pub type NewParts = List<NewPart> where 1 <= it.size <= 1_000, "must have 1 to 1,000 parts"
+
+pub data NewJob { parts: NewParts }
+pub NewJob is Json
+
+pub data NewPart {
+  name: PartName = "",
+  material: MaterialName,
+  thickness_mm: Thickness,
+  punch_radius_mm: Radius,
+  die: Die,
+  targets_deg: Targets,
+}
+
+pub data Die {
+  v_opening_mm: Opening,
+  shoulder_radii_mm: [Radius; 2],
+  angle_deg: DieAngle = 88,
+  safe_depth_mm: Depth,
+}
+  where shoulder_radii_mm.all(radius => radius <= v_opening_mm),
+    "can't have a shoulder radius that's larger than its opening"
+
+pub fn NewPart.setup(self) -> Setup {
+  [left_shoulder, right_shoulder] = @die.shoulder_radii_mm
+  Setup {
+    thickness: @thickness_mm,
+    punch_radius: @punch_radius_mm,
+    v_opening: @die.v_opening_mm,
+    die_angle: @die.angle_deg,
+    left_shoulder,
+    right_shoulder,
+  }
+}
+
+pub type JobStatus = queued | done
+
+// A list of jobs leaves out their `parts`.
+pub data JobView { id: Text, status: JobStatus, created_at: Moment, parts: List<PartView>? = none }
+pub JobView is Json
+
+pub data PartView {
+  name: Text,
+  material: Text,
+  thickness_mm: Thickness,
+  punch_radius_mm: Radius,
+  die: Die,
+  springback_deg: Springback,
+  tolerance_deg: Tolerance,
+  bends: List<BendView>,
+}
+
+pub data BendView { target_deg: Angle }
+
+pub fn job_view(id: Str, job: Job) -> JobView {
+  JobView { id, status: if job.is_solved { :done } else { :queued }, created_at: job.created_at }
+}
+
+pub fn part_view(part: Part) -> PartView {
+  setup = part.conditions.setup
+  PartView {
+    name: part.name,
+    material: part.material,
+    thickness_mm: setup.thickness,
+    punch_radius_mm: setup.punch_radius,
+    die: Die {
+      v_opening_mm: setup.v_opening,
+      shoulder_radii_mm: [setup.left_shoulder, setup.right_shoulder],
+      angle_deg: setup.die_angle,
+      safe_depth_mm: part.conditions.safe_depth,
+    },
+    springback_deg: part.conditions.springback,
+    tolerance_deg: part.conditions.tolerance,
+    bends: part.bends.map(bend_view),
+  }
+}
+
+fn bend_view(bend: Bend) -> BendView { BendView { target_deg: bend.target } }
