@@ -1,10 +1,12 @@
 // Who may see what. Each account is one shop, which sees its own rows and no others.
 import server/http
+import server/jobs
 import server/private_rows { Private, Reader }
 import server/saved_state { Tx }
 import ./parts { Part }
 import ./springback { Material }
 import ./state { Job, Shop, State }
+import ./workers { JobKey }
 
 // The shop that some work is for.
 pub check Viewer { reader: Reader }
@@ -20,6 +22,13 @@ pub fn writer_for(tx: Tx) -> Viewer {
   claim result.reader.owner == tx.user_id
 
   Viewer { reader: private_rows.read_as(tx.user_id) }
+}
+
+// The shop that sent a job, for the worker that was handed it.
+pub fn worker_for(job: jobs.Job<JobKey>) -> Viewer {
+  claim result.reader.owner == job.value.shop
+
+  Viewer { reader: private_rows.read_as(job.value.shop) }
 }
 
 pub fn Viewer.shop_id(self) -> Str { @reader.owner }

@@ -10,6 +10,7 @@ import ./parts { Bend, Part }
 import ./solver { Conditions }
 import ./state { Job, State, database }
 import ./wire { JobView, NewJob, NewPart }
+import ./workers
 
 pub fn add_routes(edit router: http.Router<Text>) {
   router.with(keys_allowed, group => {
@@ -30,6 +31,7 @@ fn submit(caller: SignedIn<Text>, request: Request, new: NewJob) -> Response {
 
     job = Job { created_at: tx.now }
     state.jobs.insert((tx.user_id, id), Private(tx.user_id, job))
+    workers.enqueue(edit tx, id)
     Accepted(wire.job_view(id, job)).respond()
   })
 }

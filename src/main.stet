@@ -17,9 +17,14 @@ import ./keys
 import ./materials
 import ./shops
 import ./state { database }
+import ./workers
 
 // A saved row can only be read for its own shop. That takes this claim and those in access.stet.
-claim never uses private_rows.read_as except [access.viewer_for, access.writer_for]
+claim never uses private_rows.read_as except [
+  access.viewer_for,
+  access.writer_for,
+  access.worker_for,
+]
 
 fn add_routes(edit router: http.Router<Text>) {
   accounts.add_routes(edit router)
@@ -27,6 +32,7 @@ fn add_routes(edit router: http.Router<Text>) {
   shops.add_routes(edit router)
   materials.add_routes(edit router)
   bend_jobs.add_routes(edit router)
+  workers.start(edit router)
   router.health("/healthz", () => true)
 }
 
@@ -47,7 +53,7 @@ pub fn main() {
 
   // Check the settings first, since opening the data may upgrade it, and that can't be undone.
   http_config.validate(host)
-  with saved_state.Store = database.open() {
+  with saved_state.Store = database.open(), workers.Solvers = workers.new_solvers() {
     cores.each(config.core_count(port), _ => {
       http.serve(
         host,

@@ -1,5 +1,6 @@
 // Tooling that several modules' tests share.
 import ./geometry { Setup }
+import ./solver { Conditions }
 
 // A 2 mm sheet on a 16 mm die.
 pub const v16 = Setup {
@@ -10,3 +11,5 @@ pub const v16 = Setup {
   left_shoulder: 1.5,
   right_shoulder: 1.5,
 }
+
+pub const usual = Conditions { setup: v16, safe_depth: 8, springback: 1.5, tolerance: 0.5 }

@@ -1,5 +1,5 @@
 // Helpers for the tests that run the real server on a simulated network, disk and clock.
-import server/scenarios { Reply, TestClient, anonymous, as_user }
+import server/scenarios { Reply, TestClient, anonymous, as_user, becomes_true }
 import ./main
 
 pub const steel = """
@@ -46,4 +46,10 @@ pub fn submit_job(shop: TestClient, parts: [Text]) -> Text {
   reply = shop.post("/jobs", job_of(parts))
   expect reply.status() == 202
   reply.text_at("id")
+}
+
+// Waits for a job to be solved.
+pub fn sheet_of(shop: TestClient, job: Str) -> Reply {
+  expect becomes_true(1m, () => shop.get("/jobs/{job}").text_at("status") == "done")
+  shop.get("/jobs/{job}")
 }

@@ -1,7 +1,5 @@
-import ./samples { v16 }
+import ./samples { usual }
 import ./units { Degrees }
-
-const usual = Conditions { setup: v16, safe_depth: 8, springback: 1.5, tolerance: 0.5 }
 
 // The depths are worked out by hand, from the formula for a die whose shoulders are alike.
 test "usual bends get their depths" {

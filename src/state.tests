@@ -1,9 +1,7 @@
 // These tests break each rule in `State.rules` on purpose. The routes never do, so nothing else
 // would notice if a rule were weakened or removed.
-import ./samples { v16 }
-import ./solver { Conditions }
+import ./samples { usual }
 
-const usual = Conditions { setup: v16, safe_depth: 8, springback: 1.5, tolerance: 0.5 }
 const steel = Material { lowest: 1, initial: 1.5, highest: 3, max_step: 0.5 }
 
 // Returns whether the rules let `shop` make this edit to Ann's rows.

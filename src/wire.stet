@@ -2,6 +2,7 @@
 import json { Json }
 import ./geometry { Setup }
 import ./parts { Bend, Part }
+import ./solver { Refusal }
 import ./state { Job, MaterialName }
 import ./units { Angle, Depth, DieAngle, Opening, Radius, Springback, Thickness, Tolerance }
 
@@ -59,7 +60,16 @@ pub data PartView {
   bends: List<BendView>,
 }
 
-pub data BendView { target_deg: Angle }
+pub type Reason = past_safe_depth | bottoms_out | pinches | between_steps
+
+// Once its job is done, a bend has either the second and third fields or the last two.
+pub data BendView {
+  target_deg: Angle,
+  depth_mm: Depth? = none,
+  predicted_deg: Angle? = none,
+  refused: Reason? = none,
+  nearest_deg: Angle? = none,
+}
 
 pub fn job_view(id: Str, job: Job) -> JobView {
   JobView { id, status: if job.is_solved { :done } else { :queued }, created_at: job.created_at }
@@ -84,4 +94,25 @@ pub fn part_view(part: Part) -> PartView {
   }
 }
 
-fn bend_view(bend: Bend) -> BendView { BendView { target_deg: bend.target } }
+fn bend_view(bend: Bend) -> BendView {
+  claim result.target_deg == bend.target
+  claim match bend.outcome {
+    some(:solved(depth, angle)) => result.depth_mm == depth and result.predicted_deg == angle
+    some(:refused(_, nearest)) => result.depth_mm is none and result.nearest_deg == nearest
+    none => result.depth_mm is none
+  }
+
+  target_deg = bend.target
+  match bend.outcome {
+    none => BendView { target_deg }
+    some(:solved(depth_mm, predicted_deg)) => BendView { target_deg, depth_mm, predicted_deg }
+    some(:refused(why, nearest_deg)) => BendView { target_deg, refused: reason(why), nearest_deg }
+  }
+}
+
+table reason(refusal: Refusal) -> Reason {
+  :too_sharp(:safe_depth)  => :past_safe_depth
+  :too_sharp(:bottoms_out) => :bottoms_out
+  :too_sharp(:pinches)     => :pinches
+  :between_steps           => :between_steps
+}

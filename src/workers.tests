@@ -1,0 +1,90 @@
+import server/scenarios { stored_rows, wait }
+import ./parts { Bend }
+import ./samples { usual }
+import ./scenes { bracket, job_of, log_in, open_shop, sheet_of, submit_job, with_server }
+
+test "a job comes back as a setup sheet" with scenarios {
+  with_server(() => {
+    ann = open_shop("ann")
+    shallow = bracket("90").replace(`"safe_depth_mm":8`, `"safe_depth_mm":6.9`)
+    sheet = sheet_of(ann, submit_job(ann, [bracket("90,135,60"), shallow]))
+    expect sheet.json_at("parts.0.bends.0")
+      == `{"target_deg":90.00,"depth_mm":6.92,"predicted_deg":89.97}`
+    expect sheet.json_at("parts.0.bends.1.depth_mm") == "3.26"
+    expect sheet.json_at("parts.0.bends.2")
+      == `{"target_deg":60.00,"refused":"bottoms_out","nearest_deg":89.57}`
+    expect sheet.json_at("parts.1.bends.0")
+      == `{"target_deg":90.00,"refused":"past_safe_depth","nearest_deg":90.18}`
+  })
+}
+
+test "a job is solved to its own shop's tolerance" with scenarios {
+  with_server(() => {
+    (ann, bo) = (open_shop("ann"), open_shop("bo"))
+    expect log_in("ann").put("/shop", `{"tolerance_deg":0.02}`).status() == 200
+    (fine, coarse) = (submit_job(ann, [bracket("90")]), submit_job(bo, [bracket("90")]))
+    expect sheet_of(ann, fine).json_at("parts.0.bends.0")
+      == `{"target_deg":90.00,"refused":"between_steps","nearest_deg":89.97}`
+    expect sheet_of(bo, coarse).json_at("parts.0.bends.0.depth_mm") == "6.92"
+  })
+}
+
+test "whatever fails, an accepted job is solved, and a retry doesn't add another" with scenarios {
+  with_server(() => {
+    ann = open_shop("ann").with_header("idempotency-key", "k")
+    job = job_of([bracket("90"), bracket("135")])
+    first = simulate(() => {
+      reply = ann.post("/jobs", job)
+      wait(1s)
+      reply
+    })
+
+    id = ann.post("/jobs", job).text_at("id")
+    if first.end is :status(202) { expect first.text_at("id") == id }
+    expect sheet_of(ann, id).json_at("parts.1.bends.0.depth_mm") == "3.26"
+    expect ann.get("/jobs").int_at("items.size") == 1
+  })
+}
+
+test "a job that's deleted as it's solved stays deleted" with scenarios {
+  with_server(() => {
+    ann = open_shop("ann")
+    simulate(only: [], () => {
+      ids = tasks.map_index(4, _ => submit_job(ann, [bracket("90"), bracket("135")]))
+      expect tasks.map(ids, id => ann.delete("/jobs/{id}").status()) == [204, 204, 204, 204]
+      wait(1s)
+    })
+
+    expect stored_rows("jobs").is_empty() and stored_rows("parts").is_empty()
+  })
+}
+
+// Time is simulated, so these workers take a second over each part.
+test "one part doesn't wait for another shop's backlog" with Solvers = new_solvers() {
+  part = Part { name: "", material: "S235", conditions: usual, bends: [Bend { target: 90 }] }
+  backlog = List.filled(20, part)
+  (waited, _) = tasks.race(
+    () => {
+      _ = tasks.sleep(2.5s)
+      sent = Clock.monotonic()
+      _ = solve_parts("bo", [part]) catch e { panic("{e}") }
+      Clock.monotonic() - sent
+    },
+    () => {
+      _ = tasks.all(
+        () => tasks.each_index(worker_count, _ => work_queue.worker(Solvers, solve_slowly)),
+        () => tasks.each_index(20, _ => {
+          _ = solve_parts("ann", backlog) catch _ { return }
+        }),
+      )
+    },
+  )
+
+  // Ann has 80 parts in line, and Bo's is taken by one of the next workers to be free.
+  expect waited == 1.5s
+}
+
+fn solve_slowly(part: Part) -> Part {
+  _ = tasks.sleep(1s)
+  part.solved()
+}
