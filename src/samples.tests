@@ -1,6 +1,7 @@
-// Tooling that several modules' tests share.
+// Tooling and a material that several modules' tests share.
 import ./geometry { Setup }
 import ./solver { Conditions }
+import ./springback { Material }
 
 // A 2 mm sheet on a 16 mm die.
 pub const v16 = Setup {
@@ -13,3 +14,4 @@ pub const v16 = Setup {
 }
 
 pub const usual = Conditions { setup: v16, safe_depth: 8, springback: 1.5, tolerance: 0.5 }
+pub const steel = Material { lowest: 1, initial: 1.5, highest: 3, max_step: 0.5 }

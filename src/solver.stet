@@ -51,7 +51,7 @@ pub fn Conditions.solve(self, target: Angle) -> Outcome {
 
 fn Conditions.angle_at(self, depth: Depth) -> F64 { @setup.predict(@springback, depth).angle }
 
-fn Conditions.predicted(self, depth: Depth) -> Angle { to_angle(@angle_at(depth), :half_even) }
+pub fn Conditions.predicted(self, depth: Depth) -> Angle { to_angle(@angle_at(depth), :half_even) }
 
 fn Conditions.falls_short(self, depth: Depth, target: Angle) -> Bool {
   @angle_at(depth) > F64(target)

@@ -1,6 +1,6 @@
-// What a shop allows a material's springback to be.
+// How springback is learned from measured angles, within what a shop allows for the material.
 import json { Json }
-import ./units { Degrees, Springback }
+import ./units { Angle, Degrees, Springback }
 
 pub type Step = Degrees where 0 <= it <= 55
 
@@ -13,4 +13,38 @@ pub Material is Json {
   initial as "initial_springback_deg"
   highest as "max_springback_deg"
   max_step as "max_step_deg"
+}
+
+pub fn Material.allows(self, springback: Springback) -> Bool { @lowest <= springback <= @highest }
+
+// Returns the springback to use after a bend that `current` predicts at `predicted` was measured.
+//
+// It moves by half of the miss, so that one operator's error fades. The miss isn't scaled up to a
+// right angle, so a slight bend, which says little about springback, also moves it little.
+pub fn Material.learn(self, current: Springback, predicted: Angle, measured: Angle) -> Springback {
+  require @lowest <= current <= @highest
+
+  claim @lowest <= result <= @highest
+  claim -@max_step <= result - current <= @max_step
+
+  // It never moves against the measurement, or by more than was missed.
+  claim if measured >= predicted { 0 <= result - current <= measured - predicted }
+  claim if measured <= predicted { 0 <= current - result <= predicted - measured }
+
+  // It does learn, if there's a miss to halve and room to move.
+  claim if measured - predicted >= 0.02 and @max_step > 0 and current < @highest {
+    result > current
+  }
+
+  claim if predicted - measured >= 0.02 and @max_step > 0 and current > @lowest { result < current }
+
+  step = (measured - predicted).div(2, :down).clamp(-@max_step, @max_step)
+  @nearest_allowed(current + step)
+}
+
+pub fn Material.nearest_allowed(self, springback: Degrees) -> Springback {
+  claim @lowest <= result <= @highest
+  claim if @lowest <= springback <= @highest { result == springback }
+
+  springback.clamp(@lowest, @highest)
 }

@@ -1,8 +1,6 @@
 // These tests break each rule in `State.rules` on purpose. The routes never do, so nothing else
 // would notice if a rule were weakened or removed.
-import ./samples { usual }
-
-const steel = Material { lowest: 1, initial: 1.5, highest: 3, max_step: 0.5 }
+import ./samples { steel, usual }
 
 // Returns whether the rules let `shop` make this edit to Ann's rows.
 fn is_allowed(shop: Str, make_edit: fn(edit State)) -> Bool {
