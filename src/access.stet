@@ -3,9 +3,10 @@ import server/http
 import server/jobs
 import server/private_rows { Private, Reader }
 import server/saved_state { Tx }
+import ./geometry { Setup }
 import ./parts { Part }
 import ./springback { Material }
-import ./state { Job, Shop, State }
+import ./state { Job, Learned, Shop, State }
 import ./workers { JobKey }
 
 // The shop that some work is for.
@@ -56,4 +57,16 @@ pub fn Viewer.job(self, state: State, id: Str) -> Job? {
 // A job's parts, in the order that they were sent.
 pub fn Viewer.parts(self, state: State, job: Str) -> List<Part> {
   state.parts.all().under((@shop_id(), job)).values().map(stored => @open(stored))
+}
+
+pub fn Viewer.part(self, state: State, job: Str, index: Int) -> Part? {
+  @open(try state.parts.get((@shop_id(), job, index)))
+}
+
+pub fn Viewer.learned_key(self, material: Str, setup: Setup) -> (Text, Text, Setup) {
+  (@shop_id(), material, setup.either_way_round())
+}
+
+pub fn Viewer.learned(self, state: State, material: Str, setup: Setup) -> Learned? {
+  @open(try state.learned.get(@learned_key(material, setup)))
 }

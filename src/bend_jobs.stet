@@ -39,10 +39,11 @@ fn submit(caller: SignedIn<Text>, request: Request, new: NewJob) -> Response {
 // Returns none if the shop has no such material.
 fn new_part(state: State, viewer: Viewer, sent: NewPart) -> Part? {
   material = try viewer.material(state, sent.material)
+  setup = sent.setup()
   conditions = Conditions {
-    setup: sent.setup(),
+    setup,
     safe_depth: sent.die.safe_depth_mm,
-    springback: material.initial,
+    springback: viewer.learned(state, sent.material, setup)?.springback else material.initial,
     tolerance: viewer.shop(state).tolerance,
   }
 

@@ -18,6 +18,14 @@ pub data Setup {
   right_shoulder: Radius,
 }
 
+pub Setup is Ordered
+
+// A die that's turned round is the same tooling, so this puts the smaller shoulder on the left.
+pub fn Setup.either_way_round(self) -> Setup {
+  (left, right) = (@left_shoulder, @right_shoulder)
+  Setup { ..self, left_shoulder: min(left, right), right_shoulder: max(left, right) }
+}
+
 // One side of the sheet. The punch's nose and the shoulder are circles, and the flank touches both.
 // - `span`: how far the shoulder's centre is to the side of the nose's.
 // - `offset`: how far apart those centres are across the flank, which is both radii and the sheet.

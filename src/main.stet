@@ -15,6 +15,7 @@ import ./accounts
 import ./bend_jobs
 import ./keys
 import ./materials
+import ./measurements
 import ./shops
 import ./state { database }
 import ./workers
@@ -32,6 +33,7 @@ fn add_routes(edit router: http.Router<Text>) {
   shops.add_routes(edit router)
   materials.add_routes(edit router)
   bend_jobs.add_routes(edit router)
+  measurements.add_routes(edit router)
   workers.start(edit router)
   router.health("/healthz", () => true)
 }

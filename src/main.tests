@@ -3,16 +3,21 @@ import server/access_test { Customer }
 import server/request_search
 import server/scenarios { anonymous }
 import server/two_worlds
-import ./scenes { bracket, create_key, log_in, sign_up, steel, submit_job, with_key, with_server }
+import ./scenes {
+  bracket, create_key, log_in, measure, sheet_of, sign_up, steel, submit_job, with_key, with_server,
+}
+
+fn named_part(name: Str) -> Text {
+  bracket("90,45").replace("bracket", name).replace("S235", "{name}-steel")
+}
 
 // If a test below can't make a route's request work, send that route one here.
 fn set_up_shop(name: Str) -> Customer {
   (owner, spare) = (sign_up(name), log_in(name))
   _ = owner.put("/materials/{name}-steel", steel)
   (planner, old_key) = (with_key(name, create_key(owner)), create_key(owner))
-  _ = submit_job(planner, [
-    bracket("90,45").replace("bracket", name).replace("S235", "{name}-steel"),
-  ])
+  job = sheet_of(planner, submit_job(planner, [named_part(name)])).text_at("id")
+  _ = measure(planner, job, "91")
   Customer {
     people: [owner, planner],
     leavers: [
@@ -34,10 +39,10 @@ test "no sequence of requests breaks a rule" (seed: request_search.Seed) with sc
 test "nobody else can tell what Ann has done" with scenarios {
   two_worlds.run(with_server, worlds => {
     (ann, bo) = (set_up_shop("ann").people[0], set_up_shop("bo").people[0])
-    _ = worlds.secretly(
-      owner: ann,
-      outsiders: [bo, anonymous()],
-      () => ann.put("/shop", `{"tolerance_deg":0.25}`),
-    )
+    _ = worlds.secretly(owner: ann, outsiders: [bo, anonymous()], () => {
+      _ = ann.put("/shop", `{"tolerance_deg":0.25}`)
+      job = sheet_of(ann, submit_job(ann, [named_part("ann")])).text_at("id")
+      measure(ann, job, "95")
+    })
   })
 }

@@ -9,7 +9,7 @@ import ./access
 import ./keys { keys_allowed }
 import ./paging { Page, Wanted }
 import ./springback { Material }
-import ./state { MaterialName, database }
+import ./state { Learned, MaterialName, database }
 
 pub fn add_routes(edit router: http.Router<Text>) {
   router.with(keys_allowed, group => group.read("GET /materials", list))
@@ -37,6 +37,16 @@ fn put(caller: SignedIn<Text>, request: Request, name: Str, material: Material) 
   _ = error.check_field("name", MaterialName.of(name), "must have 1 to 64 bytes, and no slash")
   database.write(request, caller, (state, tx) => {
     state.materials.put((tx.user_id, name), Private(tx.user_id, material))
+
+    // What was learned under other bounds has to be within these.
+    viewer = access.writer_for(tx)
+    for (key, stored) in state.learned.all().under((tx.user_id, name)).to_list() {
+      known = viewer.open(stored)
+      if material.allows(known.springback) { continue }
+      springback = material.nearest_allowed(known.springback)
+      state.learned.put(key, Private(tx.user_id, Learned { ..known, springback }))
+    }
+
     http.json_of(200, NamedMaterial { name, material: format.Flat(material) })
   })
 }
@@ -45,6 +55,7 @@ fn delete(caller: SignedIn<Text>, request: Request, name: Str) -> Response {
   database.write(request, caller, (state, tx) => {
     if not state.materials.has((tx.user_id, name)) { fail error.not_found() }
     state.materials.remove((tx.user_id, name))
+    _ = state.learned.remove_range(:under((tx.user_id, name)))
     http.empty(204)
   })
 }

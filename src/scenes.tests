@@ -53,3 +53,8 @@ pub fn sheet_of(shop: TestClient, job: Str) -> Reply {
   expect becomes_true(1m, () => shop.get("/jobs/{job}").text_at("status") == "done")
   shop.get("/jobs/{job}")
 }
+
+// Reports the angle of a job's first bend.
+pub fn measure(shop: TestClient, job: Str, angle: Str) -> Reply {
+  shop.post("/jobs/{job}/measurements", "\{\"part\":0,\"bend\":0,\"angle_deg\":{angle}}")
+}

@@ -2,18 +2,21 @@
 import server/private_rows { Private }
 import server/saved_state { Tx }
 import server/store
+import ./geometry { Setup }
 import ./parts { Part }
 import ./springback { Material }
-import ./units { Tolerance }
+import ./units { Springback, Tolerance }
 
 const max_materials = 1_000
 const max_parts = 100_000
+const max_learned = 10_000
 
 // A name has to fit in one segment of a path.
 pub type MaterialName = Text where 1 <= it.size <= 64 and not it.contains("/")
 
 pub data Shop { tolerance: Tolerance = 0.5 }
 pub data Job { created_at: Moment, is_solved: Bool = false }
+pub data Learned { springback: Springback, measurements: Int }
 
 // Every key begins with the id of the shop's account. Rows are read through access.stet.
 pub type State {
@@ -21,6 +24,7 @@ pub type State {
   pub materials: store.Table<(Text, Text), Private<Material>> = store.Table(),  // by name
   pub jobs: store.Table<(Text, Text), Private<Job>> = store.Table(),  // by id
   pub parts: store.Table<(Text, Text, Int), Private<Part>> = store.Table(),  // by job and position
+  pub learned: store.Table<(Text, Text, Setup), Private<Learned>> = store.Table(),  // by material
 }
 
 pub State is store.Tables
@@ -33,12 +37,13 @@ pub State is saved_state.Stored {
 
   fn rules(before: State, after: State, edit tx: Tx) {
     // A new table won't compile until it's listed here.
-    State { shops, materials, jobs, parts } = after
+    State { shops, materials, jobs, parts, learned } = after
 
     only_own_rows = shops.all_changes(before.shops, (shop, _, row) => is_own(tx, shop, row))
       and materials.all_changes(before.materials, ((shop, _), _, row) => is_own(tx, shop, row))
       and jobs.all_changes(before.jobs, ((shop, _), _, row) => is_own(tx, shop, row))
       and parts.all_changes(before.parts, ((shop, _, _), _, row) => is_own(tx, shop, row))
+      and learned.all_changes(before.learned, ((shop, _, _), _, row) => is_own(tx, shop, row))
     tx.guard_rule("a shop can change only its own rows", only_own_rows)
 
     // A request may break a quota, so these have messages, which it gets with a 409.
@@ -51,6 +56,11 @@ pub State is saved_state.Stored {
       "a shop's parts are within its quota",
       parts.count_under(tx.user_id) <= max_parts,
       message: "You have too many parts. Delete some old jobs first.",
+    )
+    tx.guard_rule(
+      "a shop's learned springbacks are within its quota",
+      learned.count_under(tx.user_id) <= max_learned,
+      message: "You have measured too many setups. Delete a material first.",
     )
   }
 }

@@ -1,0 +1,85 @@
+// The routes for the angles that operators measure, and for what has been learned from them.
+import error
+import json { Json }
+import server/http { Request, Response, SignedIn }
+import server/private_rows { Private }
+import server/verbs { Verbs }
+import ./access
+import ./geometry { Setup }
+import ./keys { keys_allowed }
+import ./paging { Page, Wanted }
+import ./solver { Conditions }
+import ./state { Learned, database }
+import ./units { Angle, DieAngle, Opening, Radius, Springback, Thickness }
+
+pub fn add_routes(edit router: http.Router<Text>) {
+  router.with(keys_allowed, group => {
+    group.write("POST /jobs/:id/measurements", record)
+    group.read("GET /materials/:name/springback", list)
+  })
+}
+
+// `part` and `bend` are positions on the job's setup sheet, counted from 0.
+data Measurement is Json { part: Size, bend: Size, angle_deg: Angle }
+
+data LearnedView is Json {
+  thickness_mm: Thickness,
+  punch_radius_mm: Radius,
+  v_opening_mm: Opening,
+  shoulder_radii_mm: [Radius; 2],
+  die_angle_deg: DieAngle,
+  springback_deg: Springback,
+  measurements: Int,
+}
+
+fn learned_view(setup: Setup, learned: Learned) -> LearnedView {
+  LearnedView {
+    thickness_mm: setup.thickness,
+    punch_radius_mm: setup.punch_radius,
+    v_opening_mm: setup.v_opening,
+    shoulder_radii_mm: [setup.left_shoulder, setup.right_shoulder],
+    die_angle_deg: setup.die_angle,
+    springback_deg: learned.springback,
+    measurements: learned.measurements,
+  }
+}
+
+fn record(caller: SignedIn<Text>, request: Request, id: Str, sent: Measurement) -> Response {
+  database.write(request, caller, (state, tx) => {
+    viewer = access.writer_for(tx)
+    part = error.found(viewer.part(state, id, sent.part))
+    some(:solved(depth, _)) = error.found(part.bends.get(sent.bend)).outcome
+      else fail error.conflict("That bend hasn't been given a depth.", code: "no_depth")
+    material = viewer.material(state, part.material)
+      else fail error.conflict("That part's material has been deleted.", code: "unknown_material")
+
+    // The sheet's own prediction may be out of date, and would correct the same miss again for
+    // each piece that's measured.
+    setup = part.conditions.setup
+    known = viewer.learned(state, part.material, setup)
+      else Learned { springback: material.initial, measurements: 0 }
+    predicted = Conditions { ..part.conditions, springback: known.springback }.predicted(depth)
+
+    learned = Learned {
+      springback: material.learn(known.springback, predicted, sent.angle_deg),
+      measurements: known.measurements + 1,
+    }
+
+    key = viewer.learned_key(part.material, setup)
+    state.learned.put(key, Private(tx.user_id, learned))
+    http.json_of(200, learned_view(key.2, learned))
+  })
+}
+
+fn list(caller: SignedIn<Text>, request: Request, name: Str, wanted: Wanted) -> Page<LearnedView> {
+  database.read(request, state => {
+    viewer = access.viewer_for(caller)
+    _ = error.found(viewer.material(state, name))
+    rows = state.learned.all().under((viewer.shop_id(), name))
+    page = rows.page(wanted.from, wanted.limit, ((_, _, setup), stored) => {
+      learned_view(setup, viewer.open(stored))
+    })
+
+    Page { items: page.items, next: page.next }
+  })
+}

@@ -1,0 +1,112 @@
+import tasks
+import server/scenarios { Reply, TestClient, kill, start }
+import ./scenes { bracket, log_in, measure, open_shop, sheet_of, steel, submit_job, with_server }
+
+// Returns the id of a job that's done, and whose first bend is predicted at 99.97°.
+fn solved_job(shop: TestClient) -> Text {
+  sheet_of(shop, submit_job(shop, [bracket("100,45")])).text_at("id")
+}
+
+fn new_sheet(shop: TestClient, part: Str) -> Reply { sheet_of(shop, submit_job(shop, [part])) }
+
+fn springback_for(shop: TestClient, part: Str) -> Text {
+  new_sheet(shop, part).json_at("parts.0.springback_deg")
+}
+
+test "a part that comes out too open makes later ones deeper" with scenarios {
+  with_server(() => {
+    ann = open_shop("ann")
+    first = new_sheet(ann, bracket("100"))
+    expect first.json_at("parts.0.bends.0.depth_mm") == "5.99"
+    expect measure(ann, first.text_at("id"), "100.8").json_at("springback_deg") == "1.91"
+
+    kill()
+    start([])
+    expect new_sheet(ann, bracket("100")).json_at("parts.0.bends.0.depth_mm") == "6.02"
+    expect ann.get("/jobs/{first.text_at("id")}").body == first.body
+  })
+}
+
+test "springback is learned for one shop, material, thickness and tooling" with scenarios {
+  with_server(() => {
+    (ann, bo) = (open_shop("ann"), open_shop("bo"))
+    _ = log_in("ann").put("/materials/S355", steel)
+    part = bracket("100").replace("[1.5,1.5]", "[1,2]")
+    _ = measure(ann, new_sheet(ann, part).text_at("id"), "170")
+
+    for (was, now) in [("100", "120"), ("[1,2]", "[2,1]"), (`depth_mm":8`, `depth_mm":7`)] {
+      expect springback_for(ann, part.replace(was, now)) == "2.00"
+    }
+
+    expect springback_for(bo, part) == "1.50"
+    for (was, now) in [
+      ("S235", "S355"),
+      (`thickness_mm":2`, `thickness_mm":2.001`),
+      (`radius_mm":1`, `radius_mm":0.8`),
+      (`opening_mm":16`, `opening_mm":12`),
+      (`opening_mm":16`, `opening_mm":16,"angle_deg":86`),
+      ("[1,2]", "[2,2]"),
+    ] {
+      expect springback_for(ann, part.replace(was, now)) == "1.50"
+    }
+  })
+}
+
+test "many pieces from one sheet settle on one springback" with scenarios {
+  with_server(() => {
+    ann = open_shop("ann")
+    job = solved_job(ann)
+    for _ in 0..20 { _ = measure(ann, job, "100.8") }
+    expect ann.get("/materials/S235/springback").json_at("items.0.springback_deg") == "2.45"
+  })
+}
+
+test "wild measurements move springback a step each, up to its bound" with scenarios {
+  with_server(() => {
+    ann = open_shop("ann")
+    job = solved_job(ann)
+    replies = simulate(only: [], () => tasks.map_index(4, _ => measure(ann, job, "180")))
+    steps = replies.map(reply => (reply.int_at("measurements"), reply.json_at("springback_deg")))
+    expect steps.sorted() == [(1, "2.00"), (2, "2.50"), (3, "3.00"), (4, "3.00")]
+  })
+}
+
+test "a measurement that's retried counts once" with scenarios {
+  with_server(() => {
+    ann = open_shop("ann")
+    job = solved_job(ann)
+    for _ in 0..2 {
+      _ = measure(ann.with_header("idempotency-key", "k"), job, "180")
+    }
+
+    expect springback_for(ann, bracket("100")) == "2.00"
+  })
+}
+
+test "only a bend that was given a depth can be measured" with scenarios {
+  with_server(() => {
+    ann = open_shop("ann")
+    path = "/jobs/{solved_job(ann)}/measurements"
+    expect ann.post(path, `{"part":0,"bend":1,"angle_deg":45}`).text_at("error") == "no_depth"
+    expect ann.post(path, `{"part":0,"bend":2,"angle_deg":45}`).status() == 404
+    expect ann.post(path, `{"part":1,"bend":0,"angle_deg":45}`).status() == 404
+    expect ann.post(path, `{"part":0,"bend":0,"angle_deg":181}`).status() == 400
+    expect ann.get("/materials/S235/springback").int_at("items.size") == 0
+  })
+}
+
+test "narrower bounds pull in what was learned, and deleting the material forgets it"
+    with scenarios {
+  with_server(() => {
+    (ann, owner) = (open_shop("ann"), log_in("ann"))
+    job = solved_job(ann)
+    _ = measure(ann, job, "180")
+    expect owner.put("/materials/S235", steel.replace(":3,", ":1.75,")).status() == 200
+    expect springback_for(ann, bracket("100")) == "1.75"
+
+    expect owner.delete("/materials/S235").status() == 204
+    expect measure(ann, job, "180").status() == 409
+    expect owner.put("/materials/S235", steel).status() == 200
+    expect springback_for(ann, bracket("100")) == "1.50"
+  })
+}
