@@ -2,6 +2,7 @@
 import server/private_rows { Private }
 import server/saved_state { Tx }
 import server/store
+import ./access { Viewer }
 import ./geometry { Setup }
 import ./parts { Part }
 import ./springback { Material }
@@ -45,6 +46,29 @@ pub State is saved_state.Stored {
       and parts.all_changes(before.parts, ((shop, _, _), _, row) => is_own(tx, shop, row))
       and learned.all_changes(before.learned, ((shop, _, _), _, row) => is_own(tx, shop, row))
     tx.guard_rule("a shop can change only its own rows", only_own_rows)
+    if not only_own_rows { return }  // The next rules open the rows that changed.
+
+    viewer = access.writer_for(tx)
+    in_bounds = learned.all_changes(before.learned, ((_, name, _), _, row) => {
+      row is not some(stored) or is_in_bounds(after, viewer, name, stored)
+    })
+      and materials.all_changes(before.materials, ((shop, name), _, _) => {
+        rows = learned.all().under((shop, name)).values()
+        rows.all(stored => is_in_bounds(after, viewer, name, stored))
+      })
+
+    tx.guard_rule("a learned springback is within its material's bounds", in_bounds)
+
+    // New bounds may pull a springback further than that.
+    by_one_step = learned.all_changes(before.learned, ((_, name, setup), _, row) => {
+      some(stored) = row else return true
+      material = viewer.material(after, name) else return false
+      if viewer.material(before, name) != material { return true }
+      was = viewer.learned(before, name, setup)?.springback else material.initial
+      (viewer.open(stored).springback - was).abs() <= material.max_step
+    })
+
+    tx.guard_rule("a learned springback moves by at most its material's step", by_one_step)
 
     // A request may break a quota, so these have messages, which it gets with a 409.
     tx.guard_rule(
@@ -68,4 +92,8 @@ pub State is saved_state.Stored {
 // Whether a change may leave this row, or none, under a key that begins with `shop`.
 fn is_own<T>(tx: Tx, shop: Str, row: Private<T>?) -> Bool {
   shop == tx.user_id and (row is not some(kept) or kept.owner == shop)
+}
+
+fn is_in_bounds(state: State, viewer: Viewer, name: Str, stored: Private<Learned>) -> Bool {
+  viewer.material(state, name) is some(material) and material.allows(viewer.open(stored).springback)
 }

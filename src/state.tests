@@ -1,12 +1,15 @@
 // These tests break each rule in `State.rules` on purpose. The routes never do, so nothing else
 // would notice if a rule were weakened or removed.
-import ./samples { steel, usual }
+import ./samples { steel, usual, v16 }
+import ./units { Millimetres }
 
-// Returns whether the rules let `shop` make this edit to Ann's rows.
+// Returns whether the rules let `shop` make this edit to Ann's rows. She has `steel`, and has
+// learned a springback of 2.75 for it on `v16`.
 fn is_allowed(shop: Str, make_edit: fn(edit State)) -> Bool {
   var before = State {}
   before.shops.put("ann", Private("ann", Shop {}))
   add_material(edit before, "S235")
+  learn(edit before, v16, 2.75)
   var after = copy before, tx = saved_state.fake_tx(shop, Moment.epoch())
   make_edit(edit after)
   saved_state.run_rules(before, after, edit tx)
@@ -15,6 +18,10 @@ fn is_allowed(shop: Str, make_edit: fn(edit State)) -> Bool {
 
 fn add_material(edit state: State, name: Str) {
   state.materials.put(("ann", name), Private("ann", steel))
+}
+
+fn learn(edit state: State, setup: Setup, springback: Springback) {
+  state.learned.put(("ann", "S235", setup), Private("ann", Learned { springback, measurements: 1 }))
 }
 
 test "a shop can change only its own settings" {
@@ -50,4 +57,42 @@ test "a shop has at most 100,000 parts" {
   set_time_limit(120s)
   expect is_allowed("ann", state => add_parts(edit state, 100_000))
   expect not is_allowed("ann", state => add_parts(edit state, 100_001))
+}
+
+test "a shop can change only its own springbacks" {
+  expect not is_allowed("bo", state => learn(edit state, v16, 3))
+}
+
+test "a learned springback is within its material's bounds" {
+  expect is_allowed("ann", state => learn(edit state, v16, 3))
+  expect not is_allowed("ann", state => learn(edit state, v16, 3.01))
+
+  narrower = Private("ann", Material { ..steel, highest: 2 })
+  expect not is_allowed("ann", state => state.materials.put(("ann", "S235"), narrower))
+  expect not is_allowed("ann", state => state.materials.remove(("ann", "S235")))
+  expect is_allowed("ann", state => {
+    state.materials.put(("ann", "S235"), narrower)
+    learn(edit state, v16, 2)
+  })
+}
+
+test "a learned springback moves by at most its material's step" {
+  expect is_allowed("ann", state => learn(edit state, v16, 2.25))
+  expect not is_allowed("ann", state => learn(edit state, v16, 2.24))
+
+  unmeasured = Setup { ..v16, thickness: 3 }
+  expect is_allowed("ann", state => learn(edit state, unmeasured, 2))
+  expect not is_allowed("ann", state => learn(edit state, unmeasured, 2.01))
+}
+
+fn learn_more_setups(edit state: State, count: Int) {
+  for i in 0..count {
+    learn(edit state, Setup { ..v16, thickness: Millimetres.units(3_000 + i) }, 1.5)
+  }
+}
+
+test "a shop has at most 10,000 learned springbacks" {
+  set_time_limit(120s)
+  expect is_allowed("ann", state => learn_more_setups(edit state, 9_999))
+  expect not is_allowed("ann", state => learn_more_setups(edit state, 10_000))
 }
