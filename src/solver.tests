@@ -60,3 +60,22 @@ test "asking for the nearest reachable angle gets a depth" (conditions: Conditio
     expect conditions.solve(nearest) is :solved(_, _)
   }
 }
+
+test "every mix of the smallest and largest inputs is solved or refused" {
+  setup = Setup {
+    thickness: each(0.01, 200),
+    punch_radius: each(0, 1000),
+    v_opening: each(1, 1000),
+    die_angle: each(20, 170),
+    left_shoulder: each(0, 1000),
+    right_shoulder: each(0, 1000),
+  }
+
+  conditions = Conditions { ..usual, setup, safe_depth: each(0, 1000), springback: each(-10, 45) }
+  for degrees in 0..=180 {
+    match conditions.solve(Degrees(degrees)) {
+      :solved(_, predicted) => expect (predicted - Degrees(degrees)).abs() <= 0.5
+      :refused(_, nearest) => expect conditions.solve(nearest) is :solved(_, _)
+    }
+  }
+}

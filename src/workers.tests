@@ -1,4 +1,4 @@
-import server/scenarios { stored_rows, wait }
+import server/scenarios { set_disk_fault, stored_rows, wait }
 import ./parts { Bend }
 import ./samples { usual }
 import ./scenes { bracket, job_of, log_in, open_shop, sheet_of, submit_job, with_server }
@@ -56,6 +56,20 @@ test "a job that's deleted as it's solved stays deleted" with scenarios {
     })
 
     expect stored_rows("jobs").is_empty() and stored_rows("parts").is_empty()
+  })
+}
+
+// Solving takes no time in a scene, so a slow disk stands in for it.
+test "a small shop's job is done before most of a busy shop's earlier ones" with scenarios {
+  with_server(() => {
+    (busy, small) = (open_shop("ann"), open_shop("bo"))
+    set_disk_fault(:slow(200ms))
+    backlog = tasks.map_index(40, _ => submit_job(busy, [bracket("90"), bracket("135")]))
+    _ = sheet_of(small, submit_job(small, [bracket("90")]))
+    expect busy.get("/jobs").body.count("queued") > 20
+
+    set_disk_fault(:ok)
+    for id in backlog { _ = sheet_of(busy, id) }
   })
 }
 

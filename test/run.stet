@@ -1,13 +1,21 @@
-// Checks the built server, for what a simulation can't show: real sockets and files, and speed.
+// Checks the built server, for what a simulation can't show: real sockets and files, the largest
+// jobs, and how long a small job takes beside them.
 import exec
 import json { Json }
 import settings
+import tasks
 import unix
 import web
 
 data Login is Json { name: Text, password: Text }
 data Joined is Json { token: Text }
-data Shop is Json { tolerance_deg: F64 }
+data Bend is Json { depth_mm: F64? }
+data Part is Json { bends: List<Bend> }
+data Job is Json { id: Text, status: Text, parts: List<Part> = [] }
+
+const most_parts = 1_000
+const most_bends = 50
+const backlog_jobs = 20
 
 // Starts the server, and waits until it says that it's ready.
 fn start() -> exec.Child {
@@ -18,18 +26,73 @@ fn start() -> exec.Child {
   server
 }
 
-fn main() {
+fn open_shop(name: Str) -> web.Client {
   url = settings.url("URL") else panic("URL isn't set")
-  var api = web.Client { site: web.site(url) }, server = start()
-  login = Login { name: "ann", password: "a long password" }
-  token = api.post_json<Joined>("/join", json.encode(login)).token
-  api.auth = web.bearer_from_secret(copy token, url)
-  _ = api.request("/shop", web.Request { method: "PUT", body: :json(`{"tolerance_deg":0.25}`) })
+  var shop = web.Client { site: web.site(url) }
+  login = Login { name, password: "a long password" }
+  token = shop.post_json<Joined>("/join", json.encode(login)).token
+  shop.auth = web.bearer_from_secret(copy token, url)
 
-  // The setting is really on the disk.
+  steel = json.object()
+    .put("min_springback_deg", 1)
+    .put("initial_springback_deg", 2)
+    .put("max_springback_deg", 3)
+    .put("max_step_deg", 1)
+  _ = shop.request("/materials/S235", web.Request { method: "PUT", body: :json(steel.finish()) })
+  shop
+}
+
+data Die is Json {
+  v_opening_mm: Int = 16,
+  shoulder_radii_mm: [Int; 2] = [1, 2],
+  safe_depth_mm: Int = 8,
+}
+
+data NewPart is Json {
+  name: Text,
+  material: Text = "S235",
+  thickness_mm: Int = 2,
+  punch_radius_mm: Int = 1,
+  die: Die = Die {},
+  targets_deg: List<Int>,
+}
+
+data NewJob is Json { parts: List<NewPart> }
+
+fn submit(shop: web.Client, part_count: Size, bend_count: Size) -> Text {
+  part = NewPart { name: "n".repeat(200), targets_deg: List.filled_by(bend_count, i => 100 + i) }
+  shop.post_json<Job>("/jobs", json.encode(NewJob { parts: List.filled(part_count, part) })).id
+}
+
+fn sheet_of(shop: web.Client, id: Str) -> Job {
+  for _ in 0..6_000 {
+    job = shop.get_json<Job>("/jobs/{id}")
+    if job.status == "done" { return job }
+    _ = tasks.sleep(10ms)
+  }
+
+  panic("a job wasn't solved")
+}
+
+fn main() {
+  var server = start()
+  (busy, small) = (open_shop("busy"), open_shop("small"))
+
+  backlog = tasks.map_index(backlog_jobs, _ => submit(busy, most_parts, most_bends))
+  sent = Clock.monotonic()
+  _ = sheet_of(small, submit(small, 1, 1))
+  waited = Clock.monotonic() - sent
+  if waited > 5s { panic("one part took {waited} behind a backlog") }
+
+  // The rest of the backlog is solved after a crash.
   _ = exec.stop(server, :kill, 0s)
   server = start()
-  if api.get_json<Shop>("/shop").tolerance_deg != 0.25 { panic("the setting is lost") }
+  for id in backlog {
+    depths = sheet_of(busy, id).parts.sum(part => part.bends.count(it => it.depth_mm is not none))
+    if depths != most_parts * most_bends { panic("a sheet lacks some depths") }
+  }
+
+  _ = busy.request("/jobs/{backlog[0]}", web.Request { method: "DELETE" })
 
   // On Windows, :term is a kill.
   stopped = exec.stop(server, :term, 10s)
