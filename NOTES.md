@@ -23,3 +23,28 @@
 5. A job that was accepted gets its setup sheet, even if the server crashes.
 6. Another shop's backlog doesn't hold up my one-piece job.
 7. No other shop can see or change my jobs, my settings or what was learned from my measurements.
+
+## Other rules
+- A part has one thickness and one set of tools. One that needs a tool change is sent as two.
+- A job uses the tolerance and the springback of the moment when it was sent, and its sheet never
+  changes. To use what has been learned since, send it again.
+- A job's bends all appear together, when it's done. A refused bend doesn't affect the others, but a
+  part that's invalid (400) or has an unknown material (422) refuses the whole job.
+- A sheet's angles are rounded to 0.01°, and the tolerance applies to the rounded angle. The nearest
+  angle of a bend that's too sharp is rounded up, so that asking for it gets a depth.
+- A number with too many places is refused, and not rounded. Sizes take three, and depths and angles
+  take two. src/units.stet has their ranges. A shoulder's radius can't be larger than the V opening.
+- A measurement is taken to be of a bend made at its sheet's depth. A bend with no depth, or whose
+  material has been deleted, can't be measured (409).
+- A measurement moves the springback by half of its miss, which is how far it is from the angle that
+  today's springback predicts at that depth. The step and the bounds then apply.
+- Tooling is known by its punch radius, V opening, V angle and shoulder radii, in either order. The
+  safe depth isn't part of it.
+- A springback may be negative, down to -10°, for a press that bends further than predicted.
+- Narrowing a material's bounds pulls what was learned inside them at once, even by more than a
+  step. A new initial springback only affects setups that haven't been measured.
+- Deleting a material forgets what was learned for it. Deleting a job doesn't.
+- A material's name has 1 to 64 bytes and no slash, and its case matters.
+- Anyone who can reach the server can sign up a shop. A key gets 401 on a route that needs a session.
+- A shop may keep 100,000 parts, 1,000 materials and 10,000 learned springbacks. Past that it gets
+  409, and nothing is deleted for it.

@@ -1,3 +1,90 @@
 # Air Bend Depth Solver
 
-An HTTP service that solves press brake depths for sheet-metal shops, and learns their springback.
+An HTTP service for sheet-metal shops. Planning software sends it parts, and gets back a setup sheet
+with the press brake's ram depth for each bend. Operators report the angles that they measure, and
+the service learns the springback of each material, thickness and tooling.
+
+## Running it
+
+    stet build
+    tmp/main
+
+It listens on `HOST` and `PORT` (127.0.0.1:8080), and keeps its data in the folder `DATA` (data/).
+If it's called by a domain name, list that in `HOSTS`.
+
+Sign up a shop, describe a material, and make a key for the planning software:
+
+    field() { python3 -c "import json, sys; print(json.load(sys.stdin)['$1'])"; }
+    api() { token=$1 method=$2 route=$3; shift 3
+      curl -s -X $method 127.0.0.1:8080$route -H "Authorization: Bearer $token" "$@"; }
+
+    OWNER=$(curl -s 127.0.0.1:8080/join --json '{"name": "acme", "password": "a long password"}' | field token)
+    api $OWNER PUT /materials/S235 --json '{"min_springback_deg": 0.5, "initial_springback_deg": 1.5,
+      "max_springback_deg": 3, "max_step_deg": 0.5}'
+    KEY=$(api $OWNER POST /keys --json '{"label": "planner", "password": "a long password"}' | field key)
+
+Send a job, read its sheet once its `status` has gone from `queued` to `done`, and report an angle:
+
+    JOB=$(api $KEY POST /jobs --json '{"parts": [{"name": "bracket", "material": "S235",
+      "thickness_mm": 2, "punch_radius_mm": 1, "targets_deg": [90, 60],
+      "die": {"v_opening_mm": 16, "shoulder_radii_mm": [1.5, 1.5], "angle_deg": 88, "safe_depth_mm": 8}}]}' | field id)
+    api $KEY GET /jobs/$JOB
+    api $KEY POST /jobs/$JOB/measurements --json '{"part": 0, "bend": 0, "angle_deg": 90.4}'
+
+The sheet repeats each part with the springback and tolerance that were used, and these `bends`:
+
+    {"target_deg":90.00,"depth_mm":6.92,"predicted_deg":89.97}
+    {"target_deg":60.00,"refused":"bottoms_out","nearest_deg":89.57}
+
+| `refused` | Why |
+|-|-|
+| `past_safe_depth` | The bend needs more than the die's safe depth |
+| `bottoms_out` | The sheet would meet the face of the V first |
+| `pinches` | The punch and the sheet are too wide to go that far between the shoulders |
+| `between_steps` | No whole hundredth of a millimetre is within the shop's tolerance |
+
+## Routes
+
+| Route | Takes a key | What it does |
+|-|-|-|
+| `POST /join`, `/login`, `/logout` | | A shop's account and its sessions |
+| `POST /keys`, `GET /keys`, `DELETE /keys/:id` | | Its API keys |
+| `GET /shop`, `PUT /shop` | To read | Its tolerance, as `{"tolerance_deg": 0.5}`, which is the default |
+| `GET /materials`, `PUT` and `DELETE /materials/:name` | To read | Its materials |
+| `GET /materials/:name/springback` | Yes | What has been learned for each thickness and tooling |
+| `POST /jobs`, `GET /jobs`, `GET` and `DELETE /jobs/:id` | Yes | Jobs, of up to 1,000 parts with 50 bends each |
+| `POST /jobs/:id/measurements` | Yes | One measured angle. `part` and `bend` count from 0 |
+| `GET /healthz` | | Whether the server is ready |
+
+Lists of jobs, materials and springbacks take `limit`, and `from` with the `next` of the page before.
+Send an `Idempotency-Key` header with a job or a measurement, so that a retry doesn't count twice.
+
+- An **angle** is between the flanges, so a flat sheet has 180°.
+- A **depth** is from where the punch first touches the sheet.
+- A **V opening** is between the corners that the die would have if its shoulders were sharp.
+- A **springback** is how far a right angle has to be overbent. Other bends spring back in proportion.
+
+## What's proved, and what isn't
+
+**Proved,** for every input that gets an answer:
+- The solver's depth is never past the safe depth that it's given, and is within a hundredth of a
+  millimetre of where the predicted angle passes the target, so it's never a clipped one.
+- Its predicted angle is the one for that depth, and is within the tolerance. The solver checks that
+  on every call, and otherwise refuses the bend.
+- A bend is refused as too sharp exactly when the deepest stroke falls short. It's then given that
+  stroke's angle, and its line on the sheet has no depth.
+- Learning keeps a springback within the material's bounds, moves it by no more than the step, and
+  never moves it against the measurement.
+- A stored row can be opened only for the shop that's signed in, or that a change or a job is for.
+
+**Checked on every save:** a shop changes only its own rows, and each stored springback is within
+its bounds and has moved by at most a step, unless the shop has just changed that material.
+
+**Only tested:**
+- The geometry that those proofs take as given: the predicted angle, against a slow model, and where
+  the sheet bottoms out or pinches. None of it has been compared with a real press.
+- That the depth, or a refusal's nearest angle, is the best there is, against trying every depth.
+- That a part is solved with the tooling that was sent, and its own shop's tolerance and springback.
+- That learning settles on the true springback.
+- That accepted jobs outlast crashes and disk faults, that a small job passes another shop's
+  backlog, and that no route shows one shop another's data.
