@@ -30,8 +30,8 @@
   changes. To use what has been learned since, send it again.
 - A job's bends all appear together, when it's done. A refused bend doesn't affect the others, but a
   part that's invalid (400) or has an unknown material (422) refuses the whole job.
-- A sheet's angles are rounded to 0.01°, and the tolerance applies to the rounded angle. The nearest
-  angle of a bend that's too sharp is rounded up, so that asking for it gets a depth.
+- A sheet's angles are rounded to 0.01°, and the tolerance applies to the rounded angle. A refusal's
+  nearest angle is rounded up at the deepest stroke, so that asking for it always gets a depth.
 - A number with too many places is refused, and not rounded. Sizes take three, and depths and angles
   take two. src/units.stet has their ranges. A shoulder's radius can't be larger than the V opening.
 - A measurement is taken to be of a bend made at its sheet's depth. A bend with no depth, or whose

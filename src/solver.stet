@@ -32,22 +32,32 @@ pub fn Conditions.solve(self, target: Angle) -> Outcome {
   // A bend is refused only for the reason that's given.
   claim (result is :refused(:too_sharp(_), _)) == @falls_short(deepest.depth, target)
   claim if result is :refused(:too_sharp(limit), nearest) {
-    limit == deepest.limit and nearest == to_angle(@angle_at(deepest.depth), :ceiling)
+    limit == deepest.limit and nearest == @sharpest(deepest.depth)
   }
 
-  claim if result is :refused(:between_steps, nearest) { (nearest - target).abs() > @tolerance }
+  claim if result is :refused(:between_steps, nearest) {
+    (nearest - target).abs() > @tolerance or nearest == @sharpest(deepest.depth)
+  }
+
+  // The angle that's offered instead is never sharper than the tooling can bend.
+  claim if result is :refused(_, nearest) { nearest >= @sharpest(deepest.depth) }
 
   stroke = @setup.deepest_stroke(@safe_depth)
   if @falls_short(stroke.depth, target) {
-    // It's rounded up, so that a shop can ask for this angle and get it.
-    return :refused(:too_sharp(stroke.limit), to_angle(@angle_at(stroke.depth), :ceiling))
+    return :refused(:too_sharp(stroke.limit), @sharpest(stroke.depth))
   }
 
   depth = @closest_depth(target, stroke.depth)
   predicted = @predicted(depth)
-  if (predicted - target).abs() > @tolerance { return :refused(:between_steps, predicted) }
+  if (predicted - target).abs() > @tolerance {
+    return :refused(:between_steps, max(predicted, @sharpest(stroke.depth)))
+  }
+
   :solved(depth, predicted)
 }
+
+// The sharpest target that's in reach. It's rounded up, so that a shop can ask for it and get it.
+fn Conditions.sharpest(self, deepest: Depth) -> Angle { to_angle(@angle_at(deepest), :ceiling) }
 
 fn Conditions.angle_at(self, depth: Depth) -> F64 { @setup.predict(@springback, depth).angle }
 

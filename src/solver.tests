@@ -27,6 +27,21 @@ test "a bend is refused if the ram's steps are too coarse for the tolerance" {
   expect Conditions { ..fine, tolerance: 0.03 }.solve(90) == :solved(6.92, 89.97)
 }
 
+test "the nearest angle isn't rounded to one that's out of reach" {
+  setup = Setup {
+    thickness: 130.265,
+    punch_radius: 0.003,
+    v_opening: 17.964,
+    die_angle: 20,
+    left_shoulder: 0,
+    right_shoulder: 0,
+  }
+
+  conditions = Conditions { setup, safe_depth: 0.31, springback: 0, tolerance: 0.01 }
+  expect conditions.solve(172.18) == :refused(:between_steps, 172.17)
+  expect conditions.solve(172.17) == :solved(0.31, 172.16)
+}
+
 test "the solver agrees with trying every depth" (conditions: Conditions, target: Angle) {
   set_time_limit(120s)
   deepest = conditions.setup.deepest_stroke(conditions.safe_depth)
@@ -49,7 +64,8 @@ test "the solver agrees with trying every depth" (conditions: Conditions, target
       expect 0.0 <= F64(nearest.units) - hundredths < 1.0
     }
     :refused(:between_steps, nearest) => {
-      expect (F64(nearest.units) - hundredths).abs() <= 0.5
+      sharpest = (angles[angles.size - 1] * 100.0).ceil()
+      expect (F64(nearest.units) - max(hundredths, sharpest)).abs() <= 0.5
       expect miss >= F64(conditions.tolerance.units) + 0.5
     }
   }
@@ -76,6 +92,17 @@ test "every mix of the smallest and largest inputs is solved or refused" {
     match conditions.solve(Degrees(degrees)) {
       :solved(_, predicted) => expect (predicted - Degrees(degrees)).abs() <= 0.5
       :refused(_, nearest) => expect conditions.solve(nearest) is :solved(_, _)
+    }
+  }
+}
+
+// Generated targets seldom land this close to the end of the stroke.
+test "an angle that's offered near the deepest stroke gets a depth" (conditions: Conditions) {
+  fine = Conditions { ..conditions, tolerance: 0.01 }
+  :refused(_, sharpest) = fine.solve(0) else panic("no die folds a sheet flat")
+  for extra in 0..min(10, 18_000 - sharpest.units) {
+    if fine.solve(sharpest + Degrees.units(extra)) is :refused(_, nearest) {
+      expect fine.solve(nearest) is :solved(_, _)
     }
   }
 }
