@@ -39,6 +39,25 @@ pub fn Conditions.solve(self, target: Angle) -> Outcome {
     (nearest - target).abs() > @tolerance or nearest == @sharpest(deepest.depth)
   }
 
+  // It's between steps only if the steps on both sides miss, and the nearer one is then offered.
+  claim if result is :refused(:between_steps, nearest) {
+    any nearer: Depth {
+      any other: Depth {
+        @are_steps_around(nearer, other, target, deepest.depth)
+          and @misses(nearer, target)
+          and @misses(other, target)
+          and nearest == max(@predicted(nearer), @sharpest(deepest.depth))
+      }
+    }
+  }
+
+  // A bend that's in reach gets a depth, if any depth at all is in tolerance.
+  claim if @closes_steadily(target, deepest.depth)
+      and not @falls_short(deepest.depth, target)
+      and any depth: Depth { depth <= deepest.depth and not @misses(depth, target) } {
+    result is :solved(_, _)
+  }
+
   // The angle that's offered instead is never sharper than the tooling can bend.
   claim if result is :refused(_, nearest) { nearest >= @sharpest(deepest.depth) }
 
@@ -47,13 +66,16 @@ pub fn Conditions.solve(self, target: Angle) -> Outcome {
     return :refused(:too_sharp(stroke.limit), @sharpest(stroke.depth))
   }
 
-  depth = @closest_depth(target, stroke.depth)
-  predicted = @predicted(depth)
-  if (predicted - target).abs() > @tolerance {
-    return :refused(:between_steps, max(predicted, @sharpest(stroke.depth)))
-  }
+  // The tolerance applies to the rounded angle, so in a near tie it could admit only `other`.
+  (nearer, other) = @steps_around(target, stroke.depth)
+  if @try_depth(nearer, target) is some(solved) { return solved }
+  if @try_depth(other, target) is some(solved) { return solved }
+  :refused(:between_steps, max(@predicted(nearer), @sharpest(stroke.depth)))
+}
 
-  :solved(depth, predicted)
+fn Conditions.try_depth(self, depth: Depth, target: Angle) -> Outcome? {
+  predicted = @predicted(depth)
+  if (predicted - target).abs() <= @tolerance { :solved(depth, predicted) } else { none }
 }
 
 // The sharpest target that's in reach. It's rounded up, so that a shop can ask for it and get it.
@@ -75,12 +97,50 @@ spec fn Conditions.is_beside_target(self, depth: Depth, target: Angle) -> Bool {
   }
 }
 
-// Uses Newton's method, kept between a depth that falls short and one that doesn't.
-fn Conditions.closest_depth(self, target: Angle, deepest: Depth) -> Depth {
-  proved require not @falls_short(deepest, target)
-  claim result <= deepest and @is_beside_target(result, target)
+spec fn Conditions.misses(self, depth: Depth, target: Angle) -> Bool {
+  @predicted(depth) > target + @tolerance or @predicted(depth) < target - @tolerance
+}
 
-  if not @falls_short(0, target) { return 0 }
+// Whether the angle passes the target between these two steps, and is no further from it at
+// `nearer`. A flat target is met at once, so both steps are then 0.
+spec fn Conditions.are_steps_around(
+  self,
+  nearer: Depth,
+  other: Depth,
+  target: Angle,
+  deepest: Depth,
+) -> Bool {
+  (short, enough) = (min(nearer, other), max(nearer, other))
+  if enough == 0 { return not @falls_short(0, target) }
+  (over, under) = (@angle_at(short) - F64(target), F64(target) - @angle_at(enough))
+  enough == short + 0.01
+    and enough <= deepest
+    and @falls_short(short, target)
+    and not @falls_short(enough, target)
+    and (nearer == short) == (over <= under)
+}
+
+// What the prover can't see of the trigonometry and the rounding, so solver.tests checks it: going
+// deeper never opens the angle, and rounding never takes an angle across the target.
+spec fn Conditions.closes_steadily(self, target: Angle, deepest: Depth) -> Bool {
+  every depth: Depth {
+    if depth <= deepest {
+      angle = @predicted(depth)
+      keeps_its_side = if @falls_short(depth, target) { angle >= target } else { angle <= target }
+      keeps_its_side and every less: Depth {
+        if less < depth { @predicted(less) >= angle }
+      }
+    }
+  }
+}
+
+// Returns the steps on either side of the target, with the nearer one first. It uses Newton's
+// method, kept between a depth that falls short and one that doesn't.
+fn Conditions.steps_around(self, target: Angle, deepest: Depth) -> (Depth, Depth) {
+  proved require not @falls_short(deepest, target)
+  claim @are_steps_around(result.0, result.1, target, deepest)
+
+  if not @falls_short(0, target) { return (0, 0) }
 
   var short: Depth = 0, enough = deepest, guess = F64(deepest) / 2.0
   while enough - short > 0.01 {
@@ -94,7 +154,8 @@ fn Conditions.closest_depth(self, target: Angle, deepest: Depth) -> Depth {
     guess = F64(depth) - (trial.angle - F64(target)) / trial.slope
   }
 
-  if @angle_at(short) - F64(target) <= F64(target) - @angle_at(enough) { short } else { enough }
+  is_short_nearer = @angle_at(short) - F64(target) <= F64(target) - @angle_at(enough)
+  if is_short_nearer { (short, enough) } else { (enough, short) }
 }
 
 // Returns the step that's nearest to Newton's guess, or the middle one if the guess has strayed.

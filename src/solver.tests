@@ -71,6 +71,35 @@ test "the solver agrees with trying every depth" (conditions: Conditions, target
   }
 }
 
+// This is `closes_steadily`, for every target at once.
+test "going deeper never opens the angle, and rounding never crosses a target" (
+  setup: Setup,
+  springback: Springback,
+) {
+  set_time_limit(120s)
+  conditions = Conditions { ..usual, setup, springback }
+  var above: Angle = 180
+  for step in 0..=setup.deepest_stroke(1000).depth.units {
+    depth = RamTravel.units(step)
+    angle = conditions.predicted(depth)
+    expect angle <= above
+    expect F64(angle - 0.01) < conditions.angle_at(depth) < F64(angle + 0.01)
+    above = angle
+  }
+}
+
+// A step on this die is about 0.13°, so these tolerances leave gaps of every width, or none.
+test "every target in reach gets a depth, exactly if some depth is in tolerance" {
+  set_time_limit(120s)
+  conditions = Conditions { ..usual, tolerance: each(0.01, 0.03, 0.05, 0.08) }
+  angles = Set.of(List.filled_by(697, step => conditions.predicted(RamTravel.units(step)).units))
+  slack = conditions.tolerance.units
+  for target in 8_957..=18_000 {
+    can_be_met = any angle in target - slack..=target + slack { angles.has(angle) }
+    expect (conditions.solve(Degrees.units(target)) is :solved(_, _)) == can_be_met
+  }
+}
+
 test "asking for the nearest reachable angle gets a depth" (conditions: Conditions, target: Angle) {
   if conditions.solve(target) is :refused(_, nearest) {
     expect conditions.solve(nearest) is :solved(_, _)
