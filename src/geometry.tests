@@ -80,3 +80,62 @@ test "the stroke ends at whichever limit comes first" {
 test "no stroke bends a sheet past the die's own angle" (setup: Setup) {
   expect setup.predict(0, setup.deepest_stroke(1000).depth).angle > F64(setup.die_angle)
 }
+
+// Says what the sheet hits on one side at this depth, from how far the nose's centre is from the
+// nearest point of the die. That point is either on the shoulder or on the face of the V.
+fn model_contact(setup: Setup, shoulder: Radius, depth: F64) -> Limit? {
+  (outer, radius) = (F64(setup.punch_radius) + F64(setup.thickness), F64(shoulder))
+  half_v = (F64(setup.die_angle) / 2.0).to_radians()
+  centre_x = F64(setup.v_opening) / 2.0 + radius / half_v.cos() - radius * half_v.tan()
+  rise = outer - depth + radius
+  if rise * half_v.cos() > centre_x * half_v.sin() {
+    return if rise.hypot(centre_x) - radius < outer { :pinches } else { none }
+  }
+
+  to_face = F64(setup.v_opening) / 2.0 * half_v.cos() + (outer - depth) * half_v.sin()
+  if to_face < outer { :bottoms_out } else { none }
+}
+
+// What one side hits first in the step after `depth`. It may touch exactly at that step's end.
+fn model_next_contact(setup: Setup, shoulder: Radius, depth: Depth) -> Limit? {
+  var clear = F64(depth), hit = F64(depth) + 0.010_001
+  for _ in 0..30 {
+    middle = (clear + hit) / 2.0
+    if model_contact(setup, shoulder, middle) is none { clear = middle } else { hit = middle }
+  }
+
+  model_contact(setup, shoulder, hit)
+}
+
+fn expect_last_clear_step(setup: Setup, stroke: Stroke) {
+  shoulders = [setup.left_shoulder, setup.right_shoulder]
+  for step in 1..=stroke.depth.units {
+    expect shoulders.all(shoulder => model_contact(setup, shoulder, F64(step) / 100.0) is none)
+  }
+
+  if stroke.limit is :safe_depth { return }
+  expect shoulders.any(
+    shoulder => model_next_contact(setup, shoulder, stroke.depth) == stroke.limit
+  )
+}
+
+test "the deepest stroke is the last step before the sheet hits the die" (
+  setup: Setup,
+  safe_depth: Depth,
+) {
+  expect_last_clear_step(setup, setup.deepest_stroke(safe_depth))
+}
+
+test "a sheet that meets the face just below the shoulder bottoms out" {
+  setup = Setup {
+    thickness: 197.356,
+    punch_radius: 0.016,
+    v_opening: 128.614,
+    die_angle: 141.97,
+    left_shoulder: 0,
+    right_shoulder: 0,
+  }
+
+  expect setup.deepest_stroke(20) == Stroke { depth: 10.76, limit: :bottoms_out }
+  expect_last_clear_step(setup, setup.deepest_stroke(20))
+}

@@ -18,6 +18,47 @@ test "a job comes back as a setup sheet" with scenarios {
   })
 }
 
+// The figures in these two tests come from the formula for a die whose shoulders are alike.
+test "the angle of the die's V changes the depths, and where the sheet bottoms out" with scenarios {
+  with_server(() => {
+    ann = open_shop("ann")
+    parts = [60, 120].map(angle => {
+      bracket("135,70,60")
+        .replace(`"safe_depth_mm":8`, "\"angle_deg\":{angle},\"safe_depth_mm\":12")
+    })
+
+    sheet = sheet_of(ann, submit_job(ann, parts))
+    expect sheet.json_at("parts.0.die.angle_deg") == "60.00"
+    expect sheet.json_at("parts.0.bends.0")
+      == `{"target_deg":135.00,"depth_mm":3.36,"predicted_deg":134.95}`
+    expect sheet.json_at("parts.0.bends.1")
+      == `{"target_deg":70.00,"depth_mm":9.57,"predicted_deg":70.02}`
+    expect sheet.json_at("parts.0.bends.2")
+      == `{"target_deg":60.00,"refused":"bottoms_out","nearest_deg":62.01}`
+    expect sheet.json_at("parts.1.bends.0")
+      == `{"target_deg":135.00,"depth_mm":3.16,"predicted_deg":135.01}`
+    expect sheet.json_at("parts.1.bends.1")
+      == `{"target_deg":70.00,"refused":"bottoms_out","nearest_deg":121.05}`
+  })
+}
+
+test "a punch that's too wide for its die pinches, but can still make a slight bend"
+    with scenarios {
+  with_server(() => {
+    ann = open_shop("ann")
+    wide = bracket("90,112.05,135")
+      .replace(`"punch_radius_mm":1`, `"punch_radius_mm":8`)
+      .replace(`16,"shoulder_radii_mm":[1.5,1.5]`, `12,"shoulder_radii_mm":[0,0]`)
+
+    sheet = sheet_of(ann, submit_job(ann, [wide]))
+    expect sheet.json_at("parts.0.bends.0")
+      == `{"target_deg":90.00,"refused":"pinches","nearest_deg":112.05}`
+    expect sheet.json_at("parts.0.bends.1")
+      == `{"target_deg":112.05,"depth_mm":1.99,"predicted_deg":112.04}`
+    expect sheet.json_at("parts.0.bends.2.depth_mm") == "1.68"
+  })
+}
+
 test "a job is solved to its own shop's tolerance" with scenarios {
   with_server(() => {
     (ann, bo) = (open_shop("ann"), open_shop("bo"))
