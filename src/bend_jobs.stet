@@ -38,6 +38,16 @@ fn submit(caller: SignedIn<Text>, request: Request, new: NewJob) -> Response {
 
 // Returns none if the shop has no such material.
 fn new_part(state: State, viewer: Viewer, sent: NewPart) -> Part? {
+  claim (result is none) == (viewer.material(state, sent.material) is none)
+  claim if result is some(part) { is_as_sent(part, sent) }
+  claim if result is some(part) { part.conditions.tolerance == viewer.shop(state).tolerance }
+  claim if result is some(part) and viewer.material(state, part.material) is some(material) {
+    match viewer.learned(state, part.material, part.conditions.setup) {
+      some(learned) => part.conditions.springback == learned.springback
+      none => part.conditions.springback == material.initial
+    }
+  }
+
   material = try viewer.material(state, sent.material)
   setup = sent.setup()
   conditions = Conditions {
@@ -49,6 +59,17 @@ fn new_part(state: State, viewer: Viewer, sent: NewPart) -> Part? {
 
   bends = sent.targets_deg.map(target => Bend { target })
   Part { name: sent.name, material: sent.material, conditions, bends }
+}
+
+spec fn is_as_sent(part: Part, sent: NewPart) -> Bool {
+  Conditions { setup, safe_depth, .. } = part.conditions
+  (part.name, part.material) == (sent.name, sent.material)
+    and (setup.thickness, setup.punch_radius) == (sent.thickness_mm, sent.punch_radius_mm)
+    and (setup.v_opening, setup.die_angle) == (sent.die.v_opening_mm, sent.die.angle_deg)
+    and [setup.left_shoulder, setup.right_shoulder] == sent.die.shoulder_radii_mm
+    and safe_depth == sent.die.safe_depth_mm
+    and part.bends.size == sent.targets_deg.size
+    and every i in 0..part.bends.size { part.bends[i] == Bend { target: sent.targets_deg[i] } }
 }
 
 fn unknown_material(part: Int) -> error.Error {

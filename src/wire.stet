@@ -72,10 +72,18 @@ pub data BendView {
 }
 
 pub fn job_view(id: Str, job: Job) -> JobView {
+  claim (result.status is :done) == job.is_solved
+
   JobView { id, status: if job.is_solved { :done } else { :queued }, created_at: job.created_at }
 }
 
 pub fn part_view(part: Part) -> PartView {
+  claim result.die.safe_depth_mm == part.conditions.safe_depth
+  claim result.tolerance_deg == part.conditions.tolerance
+  claim result.springback_deg == part.conditions.springback
+  claim result.bends.size == part.bends.size
+  claim every i in 0..part.bends.size { result.bends[i].shows(part.bends[i]) }
+
   setup = part.conditions.setup
   PartView {
     name: part.name,
@@ -94,13 +102,17 @@ pub fn part_view(part: Part) -> PartView {
   }
 }
 
-fn bend_view(bend: Bend) -> BendView {
-  claim result.target_deg == bend.target
-  claim match bend.outcome {
-    some(:solved(depth, angle)) => result.depth_mm == depth and result.predicted_deg == angle
-    some(:refused(_, nearest)) => result.depth_mm is none and result.nearest_deg == nearest
-    none => result.depth_mm is none
+spec fn BendView.shows(self, bend: Bend) -> Bool {
+  (answer, refusal) = ((@depth_mm, @predicted_deg), (@refused, @nearest_deg))
+  @target_deg == bend.target and match bend.outcome {
+    some(:solved(depth, angle)) => answer == (depth, angle) and refusal is (none, none)
+    some(:refused(why, nearest)) => answer is (none, none) and refusal == (reason(why), nearest)
+    none => answer is (none, none) and refusal is (none, none)
   }
+}
+
+fn bend_view(bend: Bend) -> BendView {
+  claim result.shows(bend)
 
   target_deg = bend.target
   match bend.outcome {
