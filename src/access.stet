@@ -41,6 +41,9 @@ pub fn Viewer.open<T: Copy + Owned>(self, stored: Private<T>) -> T {
   stored.read(@reader) else panic("a row belongs to the shop in its key")
 }
 
+// What `open` returns, for proofs. It's none where that would panic.
+pub spec fn Viewer.peek<T: Copy + Owned>(self, stored: Private<T>) -> T? { stored.read(@reader) }
+
 pub fn Viewer.shop(self, state: State) -> Shop {
   stored = state.shops.get(@shop_id()) else return Shop {}
   @open(stored)

@@ -5,11 +5,12 @@ import json { Json }
 import server/http { Request, Response, SignedIn }
 import server/private_rows { Private }
 import server/verbs { Verbs }
-import ./access
+import ./access { Viewer }
+import ./geometry { Setup }
 import ./keys { keys_allowed }
 import ./paging { Page, Wanted }
 import ./springback { Material }
-import ./state { Learned, MaterialName, database }
+import ./state { Learned, MaterialName, LearnedTable, database }
 
 pub fn add_routes(edit router: http.Router<Text>) {
   router.with(keys_allowed, group => group.read("GET /materials", list))
@@ -37,18 +38,47 @@ fn put(caller: SignedIn<Text>, request: Request, name: Str, material: Material) 
   _ = error.check_field("name", MaterialName.of(name), "must have 1 to 64 bytes, and no slash")
   database.write(request, caller, (state, tx) => {
     state.materials.put((tx.user_id, name), Private(tx.user_id, material))
-
-    // What was learned under other bounds has to be within these.
-    viewer = access.writer_for(tx)
-    for (key, stored) in state.learned.all().under((tx.user_id, name)).to_list() {
-      known = viewer.open(stored)
-      if material.allows(known.springback) { continue }
-      springback = material.nearest_allowed(known.springback)
-      state.learned.put(key, Private(tx.user_id, Learned { ..known, springback }))
-    }
-
+    pull_into_bounds(edit state.learned, access.writer_for(tx), name, material)
     http.json_of(200, NamedMaterial { name, material: format.Flat(material) })
   })
+}
+
+// What was learned under other bounds has to be within the material's new ones.
+fn pull_into_bounds(edit learned: LearnedTable, viewer: Viewer, name: Str, material: Material) {
+  claim every key: (Text, Text, Setup) {
+    if key.0 == viewer.shop_id() and key.1 == name and (old learned).row(key) is some(was) {
+      learned.row(key) is some(now) and is_pulled_in(viewer, material, was, now)
+    } else {
+      learned.row(key) == (old learned).row(key)
+    }
+  }
+
+  keys = learned.keys_in(:under((viewer.shop_id(), name)))
+  for done, key in keys {
+    invariant every other: (Text, Text, Setup) {
+      if keys[..done].has(other) and (old learned).row(other) is some(was) {
+        learned.row(other) is some(now) and is_pulled_in(viewer, material, was, now)
+      } else {
+        learned.row(other) == (old learned).row(other)
+      }
+    }
+
+    known = viewer.open(learned.get(key) else panic("its key was just listed"))
+    if material.allows(known.springback) { continue }
+    springback = material.nearest_allowed(known.springback)
+    learned.put(key, Private(viewer.shop_id(), Learned { ..known, springback }))
+  }
+}
+
+spec fn is_pulled_in(
+  viewer: Viewer,
+  material: Material,
+  was: Private<Learned>,
+  now: Private<Learned>,
+) -> Bool {
+  viewer.peek(was) is some(known)
+    and viewer.peek(now)
+      == Learned { ..known, springback: material.nearest_allowed(known.springback) }
 }
 
 fn delete(caller: SignedIn<Text>, request: Request, name: Str) -> Response {

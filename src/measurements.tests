@@ -110,3 +110,43 @@ test "narrower bounds pull in what was learned, and deleting the material forget
     expect springback_for(ann, bracket("100")) == "1.50"
   })
 }
+
+test "a higher lower bound pulls up each setup below it, and leaves the rest alone" with scenarios {
+  with_server(() => {
+    (ann, owner) = (open_shop("ann"), log_in("ann"))
+    _ = owner.put("/materials/S235J", steel)
+    parts = ["1", "2", "3"].map(size => bracket("100").replace(`ess_mm":2`, "ess_mm\":{size}"))
+    other_material = bracket("100").replace("S235", "S235J")
+    for (part, angle) in [
+      (parts[0], "0"),
+      (parts[1], "180"),
+      (parts[2], "0"),
+      (other_material, "0"),
+    ] {
+      expect measure(ann, new_sheet(ann, part).text_at("id"), angle).status() == 200
+    }
+
+    higher = steel.replace("1.5", "2.5").replace(":1,", ":1.8,")
+    expect owner.put("/materials/S235", higher).status() == 200
+    expect parts.map(part => springback_for(ann, part)) == ["1.80", "2.00", "1.80"]
+    expect springback_for(ann, other_material) == "1.00"
+  })
+}
+
+test "a new initial springback only affects setups that haven't been measured" with scenarios {
+  with_server(() => {
+    (ann, owner) = (open_shop("ann"), log_in("ann"))
+    parts = ["1", "2", "3"].map(size => bracket("100").replace(`ess_mm":2`, "ess_mm\":{size}"))
+    sheets = parts.map(part => new_sheet(ann, part))
+    expect measure(ann, sheets[0].text_at("id"), "180").json_at("springback_deg") == "2.00"
+
+    // A measurement that only confirms the old initial springback counts too.
+    expect measure(ann, sheets[1].text_at("id"), "99.97").json_at("springback_deg") == "1.50"
+
+    expect owner.put("/materials/S235", steel.replace("1.5", "2.75")).status() == 200
+    expect parts.map(part => springback_for(ann, part)) == ["2.00", "1.50", "2.75"]
+
+    // The first step is taken from today's initial springback, even on a sheet from before it.
+    expect measure(ann, sheets[2].text_at("id"), "0").json_at("springback_deg") == "2.25"
+  })
+}

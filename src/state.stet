@@ -19,6 +19,8 @@ pub data Shop { tolerance: Tolerance = 0.5 }
 pub data Job { created_at: Moment, is_solved: Bool = false }
 pub data Learned { springback: Springback, measurements: Int }
 
+pub type LearnedTable = store.Table<(Text, Text, Setup), Private<Learned>>
+
 // Every key begins with the id of the shop's account. Rows are read through access.stet.
 pub type State {
   pub shops: store.Table<Text, Private<Shop>> = store.Table(),  // those that changed a default
@@ -45,7 +47,8 @@ pub State is saved_state.Stored {
       and jobs.all_changes(before.jobs, ((shop, _), _, row) => is_own(tx, shop, row))
       and parts.all_changes(before.parts, ((shop, _, _), _, row) => is_own(tx, shop, row))
       and learned.all_changes(before.learned, ((shop, _, _), _, row) => is_own(tx, shop, row))
-    tx.guard_rule("a shop can change only its own rows", only_own_rows)
+    kept_own_rows = tx.keeps_rule("a shop can change only its own rows", only_own_rows)
+    proved require kept_own_rows
     if not only_own_rows { return }  // The next rules open the rows that changed.
 
     viewer = access.writer_for(tx)
@@ -57,18 +60,24 @@ pub State is saved_state.Stored {
         rows.all(stored => is_in_bounds(after, viewer, name, stored))
       })
 
-    tx.guard_rule("a learned springback is within its material's bounds", in_bounds)
+    kept_in_bounds =
+      tx.keeps_rule("a learned springback is within its material's bounds", in_bounds)
+    proved require kept_in_bounds
 
-    // New bounds may pull a springback further than that.
-    by_one_step = learned.all_changes(before.learned, ((_, name, setup), _, row) => {
+    by_one_step = learned.all_changes(before.learned, ((_, name, _), old_row, row) => {
       some(stored) = row else return true
       material = viewer.material(after, name) else return false
-      if viewer.material(before, name) != material { return true }
-      was = viewer.learned(before, name, setup)?.springback else material.initial
-      (viewer.open(stored).springback - was).abs() <= material.max_step
+      was = old_row.map(known => viewer.open(known).springback) else material.initial
+      now = viewer.open(stored).springback
+
+      // New bounds may pull a springback further than a step, but only just inside them.
+      if not material.allows(was) { return now == material.nearest_allowed(was) }
+      (now - was).abs() <= material.max_step
     })
 
-    tx.guard_rule("a learned springback moves by at most its material's step", by_one_step)
+    kept_by_one_step =
+      tx.keeps_rule("a learned springback moves by at most its material's step", by_one_step)
+    proved require kept_by_one_step
 
     // A request may break a quota, so these have messages, which it gets with a 409.
     tx.guard_rule(

@@ -85,6 +85,19 @@ test "a learned springback moves by at most its material's step" {
   expect not is_allowed("ann", state => learn(edit state, unmeasured, 2.01))
 }
 
+// Changes the material, and the springback that was learned for it, in one change.
+fn revise(edit state: State, material: Material, springback: Springback) {
+  state.materials.put(("ann", "S235"), Private("ann", material))
+  learn(edit state, v16, springback)
+}
+
+test "changing a material moves a springback past its step only as far as the new bounds need" {
+  narrower = Material { ..steel, highest: 2 }
+  expect is_allowed("ann", state => revise(edit state, narrower, 2))
+  expect not is_allowed("ann", state => revise(edit state, narrower, 1.99))
+  expect not is_allowed("ann", state => revise(edit state, Material { ..steel, initial: 1 }, 1))
+}
+
 fn learn_more_setups(edit state: State, count: Int) {
   for i in 0..count {
     learn(edit state, Setup { ..v16, thickness: Millimetres.units(3_000 + i) }, 1.5)
