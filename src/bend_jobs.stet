@@ -8,7 +8,7 @@ import ./keys { keys_allowed }
 import ./paging { Page, Wanted }
 import ./parts { Bend, Part }
 import ./solver { Conditions }
-import ./state { Job, State, database }
+import ./state { Job, PartTable, State, database }
 import ./wire { JobView, NewJob, NewPart }
 import ./workers
 
@@ -24,16 +24,49 @@ pub fn add_routes(edit router: http.Router<Text>) {
 fn submit(caller: SignedIn<Text>, request: Request, new: NewJob) -> Response {
   database.write(request, caller, (state, tx) => {
     (viewer, id) = (access.writer_for(tx), tx.new_id())
-    for index, sent in new.parts {
-      part = new_part(state, viewer, sent) else fail unknown_material(index)
-      state.parts.insert((tx.user_id, id, index), Private(tx.user_id, part))
-    }
+    added = new_parts(state, viewer, new.parts)
+    insert_parts(edit state.parts, viewer, id, added)
 
     job = Job { created_at: tx.now }
     state.jobs.insert((tx.user_id, id), Private(tx.user_id, job))
     workers.enqueue(edit tx, id)
     Accepted(wire.job_view(id, job)).respond()
   })
+}
+
+fn new_parts(state: State, viewer: Viewer, sent: [NewPart]) -> List<Part> {
+  claim if succeeds { result.size == sent.size }
+  claim if succeeds {
+    every i in 0..sent.size { is_as_sent(result[i], sent[i]) }
+  }
+
+  List.filled_by(sent.size, i => new_part(state, viewer, sent[i]) else fail unknown_material(i))
+}
+
+fn insert_parts(edit parts: PartTable, viewer: Viewer, id: Str, added: [Part]) {
+  claim has_inserted(old parts, parts, viewer, id, added)
+
+  for index, part in added {
+    invariant has_inserted(old parts, parts, viewer, id, added[..index])
+
+    parts.insert((viewer.shop_id(), id, index), Private(viewer.shop_id(), part))
+  }
+}
+
+spec fn has_inserted(
+  before: PartTable,
+  after: PartTable,
+  viewer: Viewer,
+  id: Str,
+  added: [Part],
+) -> Bool {
+  every key: (Text, Text, Int) {
+    if key.0 == viewer.shop_id() and key.1 == id and added.get(key.2) is some(part) {
+      before.row(key) is none and after.row(key) is some(stored) and viewer.peek(stored) == part
+    } else {
+      after.row(key) == before.row(key)
+    }
+  }
 }
 
 // Returns none if the shop has no such material.

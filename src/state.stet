@@ -19,6 +19,7 @@ pub data Shop { tolerance: Tolerance = 0.5 }
 pub data Job { created_at: Moment, is_solved: Bool = false }
 pub data Learned { springback: Springback, measurements: Int }
 
+pub type PartTable = store.Table<(Text, Text, Int), Private<Part>>
 pub type LearnedTable = store.Table<(Text, Text, Setup), Private<Learned>>
 
 // Every key begins with the id of the shop's account. Rows are read through access.stet.
@@ -52,6 +53,26 @@ pub State is saved_state.Stored {
     if not only_own_rows { return }  // The next rules open the rows that changed.
 
     viewer = access.writer_for(tx)
+    within_limits = parts.all_changes(before.parts, (_, _, row) => {
+      row is not some(stored) or viewer.open(stored).is_within_limits()
+    })
+
+    kept_within_limits =
+      tx.keeps_rule("a saved depth is within its part's safe depth and tolerance", within_limits)
+    proved require kept_within_limits
+
+    // This one is only proved, since checking it would solve each bend again.
+    proved require tx.skips_proof or saves_only_solver_outcomes(before, after, viewer)
+
+    all_at_once = outcomes_match_status(before, after, viewer)
+    kept_all_at_once =
+      tx.keeps_rule("a job has every outcome if it's done, and none before", all_at_once)
+    proved require kept_all_at_once
+
+    are_fixed = sheets_are_fixed(before, after, viewer)
+    kept_sheets_fixed = tx.keeps_rule("a sheet changes only by getting its outcomes", are_fixed)
+    proved require kept_sheets_fixed
+
     in_bounds = learned.all_changes(before.learned, ((_, name, _), _, row) => {
       row is not some(stored) or is_in_bounds(after, viewer, name, stored)
     })
@@ -105,4 +126,49 @@ fn is_own<T>(tx: Tx, shop: Str, row: Private<T>?) -> Bool {
 
 fn is_in_bounds(state: State, viewer: Viewer, name: Str, stored: Private<Learned>) -> Bool {
   viewer.material(state, name) is some(material) and material.allows(viewer.open(stored).springback)
+}
+
+fn outcomes_match_status(before: State, after: State, viewer: Viewer) -> Bool {
+  changed_parts_match = after.parts.all_changes(before.parts, ((_, id, _), _, row) => {
+    row is not some(stored) or matches_its_job(after, viewer, id, stored)
+  })
+
+  changed_jobs_match = after.jobs.all_changes(before.jobs, ((shop, id), old_row, _) => {
+    // A new job can't have older parts, since this rule lets no part outlive its job.
+    if old_row is none { return true }
+    rows = after.parts.all().under((shop, id)).values()
+    rows.all(stored => matches_its_job(after, viewer, id, stored))
+  })
+
+  changed_parts_match and changed_jobs_match
+}
+
+fn matches_its_job(state: State, viewer: Viewer, id: Str, stored: Private<Part>) -> Bool {
+  job = viewer.job(state, id) else return false
+  part = viewer.open(stored)
+  if job.is_solved { part.is_solved() } else { part.is_unsolved() }
+}
+
+// A part comes and goes with its job, and in between can only be given its outcomes.
+fn sheets_are_fixed(before: State, after: State, viewer: Viewer) -> Bool {
+  parts_are_fixed = after.parts.all_changes(before.parts, ((shop, id, _), old_row, row) => {
+    some(was) = old_row else return not before.jobs.has((shop, id))
+    some(now) = row else return not after.jobs.has((shop, id))
+    viewer.open(was) == viewer.open(now).unsolved()
+  })
+
+  jobs_are_fixed = after.jobs.all_changes(before.jobs, (_, old_row, row) => {
+    (some(was), some(now)) = (old_row, row) else return true
+    viewer.open(now) == Job { ..viewer.open(was), is_solved: true }
+  })
+
+  parts_are_fixed and jobs_are_fixed
+}
+
+spec fn saves_only_solver_outcomes(before: State, after: State, viewer: Viewer) -> Bool {
+  every key: (Text, Text, Int) {
+    if after.parts.row(key) is some(stored) and before.parts.row(key) != stored {
+      viewer.peek(stored) is some(part) and part.has_only_solver_outcomes()
+    }
+  }
 }

@@ -11,9 +11,9 @@ import server/jobs
 import server/private_rows { Private }
 import server/saved_state { Tx }
 import server/work_queue
-import ./access
-import ./parts { Part }
-import ./state { Job, State, database }
+import ./access { Viewer }
+import ./parts { Part, Solution }
+import ./state { Job, PartTable, State, database }
 
 const worker_count = 4
 const max_running_jobs = 256
@@ -25,10 +25,10 @@ const pacing = jobs.Options {
   give_up: :not_ever,
 }
 
-pub locked port Solvers = work_queue.Queue<Part, Part>
+pub locked port Solvers = work_queue.Queue<Part, Solution>
 
 // It has room for every part that the running jobs can offer at once.
-pub fn new_solvers() -> work_queue.Queue<Part, Part> {
+pub fn new_solvers() -> work_queue.Queue<Part, Solution> {
   work_queue.new(max_running_jobs * worker_count, reserve: 0)
 }
 
@@ -50,7 +50,7 @@ pub fn enqueue(edit tx: Tx, id: Str) {
 
 pub fn start(edit router: http.Router<Text>) {
   router.background(() => {
-    tasks.each_index(worker_count, _ => work_queue.worker(Solvers, part => part.solved()))
+    tasks.each_index(worker_count, _ => work_queue.worker(Solvers, part => Solution(part)))
   })
 
   database.background(edit router, operator => {
@@ -67,11 +67,11 @@ pub fn start(edit router: http.Router<Text>) {
   })
 }
 
-fn solve_job(job: jobs.Job<JobKey>) -> List<Part> {
+fn solve_job(job: jobs.Job<JobKey>) -> List<Solution> {
   solve_parts(job.value.shop, access.worker_for(job).parts(database.state(), job.value.id))
 }
 
-fn solve_parts(shop: Str, unsolved: [Part]) -> List<Part> {
+fn solve_parts(shop: Str, unsolved: [Part]) -> List<Solution> {
   runtime.set_tenant(tenant_number(shop))
   tasks.map(unsolved, max_tasks: worker_count, part => work_queue.call(Solvers, part))
 }
@@ -81,10 +81,51 @@ fn tenant_number(shop: Str) -> Int {
   Int(sha256.sha256(shop).be32(0) else panic("a hash has 32 bytes")) + 1
 }
 
-fn save(edit state: State, tx: Tx, id: Str, solved: [Part]) {
-  job = access.writer_for(tx).job(state, id) else return  // It was deleted while it waited.
+fn save(edit state: State, tx: Tx, id: Str, solved: [Solution]) {
+  viewer = access.writer_for(tx)
+  job = viewer.job(state, id) else return  // It was deleted while it waited.
   state.jobs.put((tx.user_id, id), Private(tx.user_id, Job { ..job, is_solved: true }))
-  for index, part in solved {
-    state.parts.put((tx.user_id, id, index), Private(tx.user_id, part))
+  fill_in(edit state.parts, viewer, id, solved)
+}
+
+// Replaces each of the job's parts with its solution.
+fn fill_in(edit parts: PartTable, viewer: Viewer, id: Str, solved: [Solution]) {
+  claim every key: (Text, Text, Int) {
+    if key.0 == viewer.shop_id() and key.1 == id and (old parts).row(key) is some(was) {
+      parts.row(key) is some(now) and is_filled_in(viewer, was, now, solved.get(key.2))
+    } else {
+      parts.row(key) == (old parts).row(key)
+    }
   }
+
+  keys = parts.keys_in(:under((viewer.shop_id(), id)))
+  for done, key in keys {
+    invariant every other: (Text, Text, Int) {
+      if keys[..done].has(other) and (old parts).row(other) is some(was) {
+        parts.row(other) is some(now) and is_filled_in(viewer, was, now, solved.get(other.2))
+      } else {
+        parts.row(other) == (old parts).row(other)
+      }
+    }
+
+    sent = viewer.open(parts.get(key) else panic("its key was just listed"))
+    part = solved[key.2].part
+    if part.unsolved() != sent { panic("a job's solutions are in the order of its parts") }
+    parts.put(key, Private(viewer.shop_id(), part))
+    prove parts.row(key) is some(now)
+      and (old parts).row(key) is some(was)
+      and is_filled_in(viewer, was, now, solved.get(key.2))
+  }
+}
+
+spec fn is_filled_in(
+  viewer: Viewer,
+  was: Private<Part>,
+  now: Private<Part>,
+  solved: Solution?,
+) -> Bool {
+  solved is some(solution)
+    and solution.part.is_solved()
+    and viewer.peek(now) == solution.part
+    and viewer.peek(was) == solution.part.unsolved()
 }

@@ -153,7 +153,7 @@ test "one part doesn't wait for another shop's backlog" with Solvers = new_solve
   expect waited == 1.5s
 }
 
-fn solve_slowly(part: Part) -> Part {
+fn solve_slowly(part: Part) -> Solution {
   _ = tasks.sleep(1s)
-  part.solved()
+  Solution(part)
 }
