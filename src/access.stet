@@ -35,7 +35,8 @@ pub fn worker_for(job: jobs.Job<JobKey>) -> Viewer {
 pub fn Viewer.shop_id(self) -> Str { @reader.owner }
 
 // Opens a row that was found under the viewer's own key.
-pub fn Viewer.open<T: Copy + Owned>(self, stored: Private<T>) -> T {
+pub fn Viewer.open<T: Copy + Owned>(self, stored: Private<T>) -> read T {
+  from stored
   claim stored.owner == @reader.owner
 
   stored.read(@reader) else panic("a row belongs to the shop in its key")
