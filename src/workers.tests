@@ -1,7 +1,9 @@
 import server/scenarios { set_disk_fault, stored_rows, wait }
 import ./parts { Bend }
 import ./samples { usual }
-import ./scenes { bracket, job_of, log_in, open_shop, sheet_of, submit_job, with_server }
+import ./scenes {
+  bracket, job_of, log_in, measure, open_shop, sheet_of, steel, submit_job, with_server,
+}
 
 test "a job comes back as a setup sheet" with scenarios {
   with_server(() => {
@@ -114,7 +116,42 @@ test "a job that's deleted as it's solved stays deleted" with scenarios {
   })
 }
 
-// Solving takes no time in a scene, so a slow disk stands in for it.
+// Solving takes no time in a scene, so in these two tests a slow disk stands in for it.
+test "a job keeps the tolerance and springback of when it was sent, however long it waits"
+    with scenarios {
+  with_server(() => {
+    (ann, owner) = (open_shop("ann"), log_in("ann"))
+    first = sheet_of(ann, submit_job(ann, [bracket("100")]))
+    set_disk_fault(:slow(200ms))
+    _ = tasks.map_index(40, _ => submit_job(ann, [bracket("135")]))
+    waiting = submit_job(ann, [bracket("100")])
+
+    expect owner.put("/shop", `{"tolerance_deg":0.01}`).status() == 200
+    expect measure(ann, first.text_at("id"), "180").json_at("springback_deg") == "2.00"
+    later = submit_job(ann, [bracket("100")])
+    match each("kept", "narrowed", "deleted") {
+      "narrowed" => expect owner.put(
+        "/materials/S235",
+        steel.replace("1.5", "1").replace(":3,", ":1,"),
+      ).status() == 200
+      "deleted" => expect owner.delete("/materials/S235").status() == 204
+      else => {}
+    }
+
+    queued = ann.get("/jobs/{waiting}")
+    expect queued.text_at("status") == "queued"
+    expect queued.json_at("parts.0.bends") == `[{"target_deg":100.00}]`
+    expect measure(ann, waiting, "100").text_at("error") == "no_depth"
+
+    set_disk_fault(:ok)
+    expect sheet_of(ann, waiting).json_at("parts") == first.json_at("parts")
+    sheet = sheet_of(ann, later)
+    expect sheet.json_at("parts.0.springback_deg") == "2.00"
+    expect sheet.json_at("parts.0.bends.0")
+      == `{"target_deg":100.00,"refused":"between_steps","nearest_deg":99.95}`
+  })
+}
+
 test "a small shop's job is done before most of a busy shop's earlier ones" with scenarios {
   with_server(() => {
     (busy, small) = (open_shop("ann"), open_shop("bo"))
