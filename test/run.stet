@@ -12,10 +12,12 @@ data Joined is Json { token: Text }
 data Bend is Json { depth_mm: F64? }
 data Part is Json { bends: List<Bend> }
 data Job is Json { id: Text, status: Text, parts: List<Part> = [] }
+data Jobs is Json { items: List<Job> }
 
 const most_parts = 1_000
 const most_bends = 50
-const backlog_jobs = 20
+const backlog_jobs = 30
+const small_jobs = 9
 
 // Starts the server, and waits until it says that it's ready.
 fn start() -> exec.Child {
@@ -74,15 +76,38 @@ fn sheet_of(shop: web.Client, id: Str) -> Job {
   panic("a job wasn't solved")
 }
 
+fn queued_count(shop: web.Client) -> Int {
+  shop.get_json<Jobs>("/jobs?limit={backlog_jobs}").items.count(job => job.status == "queued")
+}
+
+// A time limit alone would let a fast machine solve the whole backlog first, so this also measures
+// each wait by how many of the large jobs ended during it.
+fn check_fairness(busy: web.Client, small: web.Client) {
+  var ended = List<Int>()
+  for _ in 0..small_jobs {
+    (queued, sent) = (queued_count(busy), Clock.monotonic())
+    _ = sheet_of(small, submit(small, 1, 1))
+    waited = Clock.monotonic() - sent
+    if waited > 5s { panic("one part took {waited} behind a backlog") }
+    ended.push(queued - queued_count(busy))
+  }
+
+  if queued_count(busy) < backlog_jobs / 2 {
+    panic("most of the backlog was solved before the small jobs")
+  }
+
+  // A large job may end by chance, above all on a slow disk, but not that often.
+  if ended.count(count => count == 0) < small_jobs / 3 {
+    panic("small jobs waited for large ones to end")
+  }
+}
+
 fn main() {
   var server = start()
   (busy, small) = (open_shop("busy"), open_shop("small"))
 
   backlog = tasks.map_index(backlog_jobs, _ => submit(busy, most_parts, most_bends))
-  sent = Clock.monotonic()
-  _ = sheet_of(small, submit(small, 1, 1))
-  waited = Clock.monotonic() - sent
-  if waited > 5s { panic("one part took {waited} behind a backlog") }
+  check_fairness(busy, small)
 
   // The rest of the backlog is solved after a crash.
   _ = exec.stop(server, :kill, 0s)
