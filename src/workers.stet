@@ -18,11 +18,13 @@ import ./state { Job, PartTable, State, database }
 const worker_count = 4
 const max_running_jobs = 256
 
-// A shop that sends many jobs doesn't take more of the places for running ones.
+// A shop that sends many jobs doesn't take more of the places for running ones. A try has no
+// time limit, since many busy shops stretch each other's jobs, and one that's cut off starts over.
 const pacing = jobs.Options {
   max_concurrent: max_running_jobs,
   max_concurrent_per_owner: 2,
   give_up: :not_ever,
+  try_timeout: forever,
 }
 
 pub locked port Solvers = work_queue.Queue<Part, Solution>

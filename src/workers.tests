@@ -1,3 +1,5 @@
+import system { FakeDisk }
+import server/rules
 import server/scenarios { set_disk_fault, stored_rows, wait }
 import ./parts { Bend }
 import ./samples { usual }
@@ -188,6 +190,28 @@ test "one part doesn't wait for another shop's backlog" with Solvers = new_solve
 
   // Ann has 80 parts in line, and Bo's is taken by one of the next workers to be free.
   expect waited == 1.5s
+}
+
+// Many busy shops share the workers, which stretches each one's job as these slow workers do.
+test "a job that needs minutes of the workers' time is solved in one try"
+    with Solvers = new_solvers(), Fs, Disk, FileInfo, FileControl = FakeDisk.new() {
+  part = Part { name: "", material: "S235", conditions: usual, bends: [Bend { target: 90 }] }
+  with saved_state.Store = database.open() {
+    database.change(rules.no_caller(), (_, tx) => enqueue(edit tx, "job"))
+    _ = tasks.race(
+      () => { _ = tasks.sleep(251s) },
+      () => {
+        _ = tasks.all(
+          () => tasks.each_index(worker_count, _ => work_queue.worker(Solvers, solve_slowly)),
+          () => Unsolved {}.run_calls(database, :exact, options: pacing, _ => {
+            _ = solve_parts("ann", List.filled(1_000, part))
+          }),
+        )
+      },
+    )
+
+    expect database.jobs().count(Unsolved {}) == 0
+  }
 }
 
 fn solve_slowly(part: Part) -> Solution {
