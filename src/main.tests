@@ -4,7 +4,8 @@ import server/request_search
 import server/scenarios { anonymous }
 import server/two_worlds
 import ./scenes {
-  bracket, create_key, log_in, measure, sheet_of, sign_up, steel, submit_job, with_key, with_server,
+  bracket, create_key, job_of, log_in, measure, sheet_of, sign_up, steel, submit_job, with_key,
+  with_server,
 }
 
 fn named_part(name: Str) -> Text {
@@ -44,5 +45,27 @@ test "nobody else can tell what Ann has done" with scenarios {
       job = sheet_of(ann, submit_job(ann, [named_part("ann")])).text_at("id")
       measure(ann, job, "95")
     })
+  })
+}
+
+test "nobody else can tell that Ann has a new material, or has learned its springback"
+    with scenarios {
+  two_worlds.run(with_server, worlds => {
+    (ann, bo) = (set_up_shop("ann").people[0], set_up_shop("bo").people[0])
+
+    // Bo has a material of the second name too, and the same tooling.
+    _ = worlds.secretly(owner: ann, outsiders: [bo, anonymous()], () => {
+      for name in ["secret", "bo"] {
+        _ = ann.put("/materials/{name}-steel", steel.replace("1.5", "1.25"))
+        job = sheet_of(ann, submit_job(ann, [named_part(name)])).text_at("id")
+        expect measure(ann, job, "95").status() == 200
+      }
+
+      ann.get("/materials")
+    })
+
+    worlds.also_get(["/materials/secret-steel/springback", "/materials/bo-steel/springback"])
+    _ = sheet_of(bo, submit_job(bo, [named_part("bo")]))
+    _ = bo.post("/jobs", job_of([named_part("secret")]))
   })
 }
