@@ -17,6 +17,20 @@ test "a shop's materials are saved, listed in pages and deleted" with scenarios 
   })
 }
 
+test "a shop at its quota gets 409, and can still change and delete what it has" with scenarios {
+  set_time_limit(120s)
+  with_server(() => {
+    (ann, bo) = (sign_up("ann"), sign_up("bo"))
+    for i in 0..1_000 { expect ann.put("/materials/{i}", steel).status() == 200 }
+    expect ann.put("/materials/S235", steel).status() == 409
+    expect bo.put("/materials/S235", steel).status() == 200
+
+    expect ann.put("/materials/0", steel.replace("1.5", "2")).status() == 200
+    expect ann.delete("/materials/1").status() == 204
+    expect ann.put("/materials/S235", steel).status() == 200
+  })
+}
+
 test "a material with impossible bounds or a long name is refused" with scenarios {
   with_server(() => {
     ann = sign_up("ann")
