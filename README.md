@@ -66,25 +66,52 @@ Send an `Idempotency-Key` header with a job or a measurement, so that a retry do
 
 ## What's proved, and what isn't
 
-**Proved,** for every input that gets an answer:
-- The solver's depth is never past the safe depth that it's given, and is within a hundredth of a
-  millimetre of where the predicted angle passes the target, so it's never a clipped one.
-- Its predicted angle is the one for that depth, and is within the tolerance. The solver checks that
-  on every call, and otherwise refuses the bend.
+**Proved of the solver and of learning,** for every input that gets an answer:
+- A depth is never past the safe depth, and is within a hundredth of a millimetre of where the
+  predicted angle passes the target, so it's never a clipped one.
+- Its predicted angle is the one for that depth, and is within the tolerance. The solver checks
+  that on every call.
 - A bend is refused as too sharp exactly when the deepest stroke falls short. It's then given that
-  stroke's angle, and its line on the sheet has no depth.
+  stroke's angle.
+- Any other bend is refused only if the steps on both sides of its target are out of tolerance. It's
+  then given the nearer one's angle, or the sharpest in reach if that's more open.
+- So a bend that's in reach gets a depth if any depth is in tolerance. This one assumes that going
+  deeper never opens the angle, and that rounding never takes an angle across its target. Those two
+  are only tested.
 - Learning keeps a springback within the material's bounds, moves it by no more than the step, and
   never moves it against the measurement.
+
+**Proved of the saved data,** for every route and background job, including any that's added later:
+- A saved depth or refusal is the solver's answer for that part and target.
+- A saved depth is within its part's safe depth, and its predicted angle within the tolerance.
+- A job has every outcome if it's done, and none before. No part is kept without its job.
+- A sheet changes only by getting its outcomes, once, or by being deleted whole. That the workers'
+  answers belong to the parts that they replace is checked on every save.
+- A saved springback is within its material's bounds. One change moves it by at most the step, or
+  just inside new bounds that exclude it.
+- A shop changes only its own rows.
+
+All but the first are also checked on every save. These proofs trust Stet's store, and are about
+what a change saves, so they don't say that a request is accepted or that a job gets done.
+
+**Proved on the way in and out:**
+- The part that's built from a request has the tooling, safe depth and targets that were sent. It
+  has the tolerance and the learned springback that were found for it, or else the initial one.
+- The sheet that's built from a part shows its safe depth, tolerance and springback, and each bend's
+  own target and outcome. A refused bend has no depth.
 - A stored row can be opened only for the shop that's signed in, or that a change or a job is for.
 
-**Checked on every save:** a shop changes only its own rows, and each stored springback is within
-its bounds and has moved by at most a step, unless the shop has just changed that material.
+**Only checked on every save:** a shop's quotas.
 
 **Only tested:**
-- The geometry that those proofs take as given: the predicted angle, against a slow model, and where
-  the sheet bottoms out or pinches. None of it has been compared with a real press.
-- That the depth, or a refusal's nearest angle, is the best there is, against trying every depth.
-- That a part is solved with the tooling that was sent, and its own shop's tolerance and springback.
-- That learning settles on the true springback.
-- That accepted jobs outlast crashes and disk faults, that a small job passes another shop's
-  backlog, and that no route shows one shop another's data.
+- The geometry that the proofs take as given: the predicted angle, and where the sheet bottoms out
+  or pinches, against slow models. None of it has been compared with a real press.
+- That the depth, or a refusal's nearest angle, is the best of all, against trying every depth, and
+  that asking for the nearest angle gets a depth.
+- Finding the right tolerance and springback for a part, and the handlers that join the proved steps
+  to a request and its JSON reply, including the word for each refusal.
+- That a measurement is applied to its own setup, and that learning settles on the true springback.
+- That accepted jobs outlast crashes, disk faults and long waits for the workers.
+- That a small job passes another shop's backlog, in simulation and on the built server.
+- That no reply shows one shop another's data, or depends on its tolerance, materials, jobs or
+  measurements. How long a reply takes isn't covered.
