@@ -18,11 +18,18 @@ const most_parts = 1_000
 const most_bends = 50
 const backlog_jobs = 30
 const small_jobs = 9
+const crowd_shops = 300
 
 // Starts the server, and waits until it says that it's ready.
-fn start() -> exec.Child {
+fn start(data: Setting) -> exec.Child {
   program = settings.program("PROGRAM") else panic("PROGRAM isn't set")
-  options = exec.Start { output: :pipe, error: :inherit, overrides: exec.any_environment() }
+  options = exec.Start {
+    output: :pipe,
+    error: :inherit,
+    settings: [exec.EnvVar { name: "DATA", value: data }],
+    overrides: exec.any_environment(),
+  }
+
   :started(server) = exec.start(program, options) else panic("the server didn't start")
   if Exec.stream(server, :output)?.next() is none { panic("the server didn't start") }
   server
@@ -102,8 +109,8 @@ fn check_fairness(busy: web.Client, small: web.Client) {
   }
 }
 
-fn main() {
-  var server = start()
+fn check_one_backlog() {
+  var server = start("backlog")
   (busy, small) = (open_shop("busy"), open_shop("small"))
 
   backlog = tasks.map_index(backlog_jobs, _ => submit(busy, most_parts, most_bends))
@@ -111,7 +118,7 @@ fn main() {
 
   // The rest of the backlog is solved after a crash.
   _ = exec.stop(server, :kill, 0s)
-  server = start()
+  server = start("backlog")
   for id in backlog {
     depths = sheet_of(busy, id).parts.sum(part => part.bends.count(it => it.depth_mm is not none))
     if depths != most_parts * most_bends { panic("a sheet lacks some depths") }
@@ -124,4 +131,31 @@ fn main() {
   if stopped is not :exited(0) and Process.system() is not :windows {
     panic("the server didn't stop cleanly")
   }
+}
+
+// Opens that many shops, and then has each send one of the largest jobs.
+fn busy_shops(count: Size) -> List<web.Client> {
+  shops = tasks.map_index(count, max_tasks: 4, i => open_shop("busy{i}"))
+  _ = tasks.map(shops, max_tasks: 8, shop => submit(shop, most_parts, most_bends))
+  shops
+}
+
+fn check_many_backlogs() {
+  server = start("crowd")
+  (small, crowd) = (open_shop("small"), busy_shops(crowd_shops))
+
+  sent = Clock.monotonic()
+  _ = sheet_of(small, submit(small, 1, 1))
+  waited = Clock.monotonic() - sent
+  if waited > 5s { panic("one part took {waited} behind many shops' backlogs") }
+  if crowd.sum(shop => queued_count(shop)) < crowd_shops / 2 {
+    panic("most of the backlogs were solved before the small job")
+  }
+
+  _ = exec.stop(server, :kill, 0s)
+}
+
+fn main() {
+  check_one_backlog()
+  check_many_backlogs()
 }
