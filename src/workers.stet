@@ -9,7 +9,7 @@ import tasks
 import server/http
 import server/jobs
 import server/private_rows { Private }
-import server/saved_state { Tx }
+import server/saved_state { Operator, Tx }
 import server/work_queue
 import ./access { Viewer }
 import ./parts { Part, Solution }
@@ -55,17 +55,13 @@ pub fn start(edit router: http.Router<Text>) {
     tasks.each_index(worker_count, _ => work_queue.worker(Solvers, part => Solution(part)))
   })
 
-  database.background(edit router, operator => {
-    Unsolved {}.run(
-      database,
-      :exact,
-      solve_job,
-      options: pacing,
-      save: (state, tx, key, solved) => {
-        tx.act_for(operator, key.shop)
-        save(edit state, tx, key.id, solved)
-      },
-    )
+  database.background(edit router, operator => run_jobs(operator))
+}
+
+fn run_jobs(operator: Operator) {
+  Unsolved {}.run(database, :exact, solve_job, options: pacing, save: (state, tx, key, solved) => {
+    tx.act_for(operator, key.shop)
+    save(edit state, tx, key.id, solved)
   })
 }
 

@@ -1,3 +1,4 @@
+import error
 import system { FakeDisk }
 import server/rules
 import server/scenarios { set_disk_fault, stored_rows, wait }
@@ -211,6 +212,62 @@ test "a job that needs minutes of the workers' time is solved in one try"
     )
 
     expect database.jobs().count(Unsolved {}) == 0
+  }
+}
+
+// Runs a scene beside the real queues, on workers that take a second over each part.
+fn with_slow_workers(operator: Operator, scene: concurrent fn() fails error.Error) {
+  _ = tasks.race(
+    () => scene(),
+    () => {
+      _ = tasks.all(
+        () => tasks.each_index(worker_count, _ => work_queue.worker(Solvers, solve_slowly)),
+        () => run_jobs(operator),
+      )
+    },
+  )
+}
+
+// Saves a job of `size` parts for each of these shops, all at one moment.
+fn send_jobs(operator: Operator, shops: [Text], id: Str, size: Size) {
+  part = Part { name: "", material: "S235", conditions: usual, bends: [Bend { target: 90 }] }
+  for shop in shops {
+    database.change(rules.no_caller(), (state, tx) => {
+      tx.act_for(operator, shop)
+      state.jobs.insert((shop, id), Private(shop, Job { created_at: tx.now }))
+      for index in 0..size { state.parts.insert((shop, id, index), Private(shop, part)) }
+      enqueue(edit tx, id)
+    })
+  }
+}
+
+fn is_done(shop: Str, id: Str) -> Bool {
+  viewer = access.writer_for(saved_state.fake_tx(shop, Moment.epoch()))
+  viewer.job(database.state(), id) is some(job) and job.is_solved
+}
+
+fn becomes_done(shop: Str, id: Str, patience: Duration) -> Bool {
+  deadline = Clock.monotonic() + patience
+  while not is_done(shop, id) and Clock.monotonic() < deadline { _ = tasks.sleep(1s) }
+  is_done(shop, id)
+}
+
+test "a one-piece job waits for about 20 parts from each busy shop at most, whatever they've sent"
+    with Solvers = new_solvers(), Fs, Disk, FileInfo, FileControl = FakeDisk.new() {
+  set_time_limit(120s)
+  (shop_count, size) = (each(1, 10, 300), each(1, 20, 21, 100))
+  busy = List.filled_by(shop_count, i => "busy {i}")
+  var opened = database.open()
+  operator = opened.operator()
+  with saved_state.Store = edit opened {
+    with_slow_workers(operator, () => {
+      for id in ["first", "second"] { send_jobs(operator, busy, id, size) }
+      _ = tasks.sleep(2.5s)
+
+      send_jobs(operator, ["small"], "repair", 1)
+      patience = 1s * (25 * shop_count / worker_count)
+      expect becomes_done("small", "repair", patience)
+    })
   }
 }
 
