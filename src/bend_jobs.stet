@@ -29,7 +29,7 @@ fn submit(caller: SignedIn<Text>, request: Request, new: NewJob) -> Response {
 
     job = Job { created_at: tx.now }
     state.jobs.insert((tx.user_id, id), Private(tx.user_id, job))
-    workers.enqueue(edit tx, id)
+    workers.enqueue(edit tx, id, added.size)
     Accepted(wire.job_view(id, job)).respond()
   })
 }

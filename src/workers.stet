@@ -1,7 +1,8 @@
 // Solves jobs in the background, fairly among shops.
 //
-// There are two queues. `Unsolved` is in the store, so an accepted job outlasts a crash. It hands a
-// job's parts to `Solvers` a few at a time, so a small job doesn't wait for a large one to end.
+// A job waits in the store, so it outlasts a crash. Once it has one of the places for running jobs,
+// it hands its parts to `Solvers` a few at a time. Small jobs have a queue and places of their own,
+// so that none waits for a large one to end.
 import json { Json }
 import runtime
 import sha256
@@ -16,38 +17,52 @@ import ./parts { Part, Solution }
 import ./state { Job, PartTable, State, database }
 
 const worker_count = 4
-const max_running_jobs = 256
+const max_small_job_parts = 20
+const small_job_places = 64
+const large_job_places = 256
 
-// A shop that sends many jobs doesn't take more of the places for running ones. A try has no
-// time limit, since many busy shops stretch each other's jobs, and one that's cut off starts over.
-const pacing = jobs.Options {
-  max_concurrent: max_running_jobs,
-  max_concurrent_per_owner: 2,
-  give_up: :not_ever,
-  try_timeout: forever,
+// A shop that sends many jobs doesn't take more of the places. A try has no time limit, since busy
+// shops stretch each other's jobs, and one that's cut off starts over.
+fn pacing(places: Int) -> jobs.Options {
+  jobs.Options {
+    max_concurrent: places,
+    max_concurrent_per_owner: 2,
+    give_up: :not_ever,
+    try_timeout: forever,
+  }
 }
 
 pub locked port Solvers = work_queue.Queue<Part, Solution>
 
 // It has room for every part that the running jobs can offer at once.
 pub fn new_solvers() -> work_queue.Queue<Part, Solution> {
-  work_queue.new(max_running_jobs * worker_count, reserve: 0)
+  work_queue.new((small_job_places + large_job_places) * worker_count, reserve: 0)
 }
 
 pub data JobKey { shop: Text, id: Text }
 pub JobKey is Json { is_saved = true }
 
-type Unsolved {}
+type SmallJobs {}
+type LargeJobs {}
 
-Unsolved is jobs.Queue {
+SmallJobs is jobs.Queue {
+  name = "unsolved_small"
+  Value = JobKey
+}
+
+LargeJobs is jobs.Queue {
   name = "unsolved"
   Value = JobKey
 }
 
 // Call this in the change that saves the job.
-pub fn enqueue(edit tx: Tx, id: Str) {
+pub fn enqueue(edit tx: Tx, id: Str, part_count: Size) {
   shop = copy tx.user_id
-  Unsolved {}.add(edit tx, shop, JobKey { shop, id })
+  if part_count <= max_small_job_parts {
+    SmallJobs {}.add(edit tx, shop, JobKey { shop, id })
+  } else {
+    LargeJobs {}.add(edit tx, shop, JobKey { shop, id })
+  }
 }
 
 pub fn start(edit router: http.Router<Text>) {
@@ -59,10 +74,23 @@ pub fn start(edit router: http.Router<Text>) {
 }
 
 fn run_jobs(operator: Operator) {
-  Unsolved {}.run(database, :exact, solve_job, options: pacing, save: (state, tx, key, solved) => {
-    tx.act_for(operator, key.shop)
-    save(edit state, tx, key.id, solved)
-  })
+  _ = tasks.all(
+    () => run_queue(SmallJobs {}, small_job_places, operator),
+    () => run_queue(LargeJobs {}, large_job_places, operator),
+  )
+}
+
+fn run_queue<Q: jobs.Queue of JobKey>(queue: Q, places: Int, operator: Operator) {
+  queue.run(
+    database,
+    :exact,
+    solve_job,
+    options: pacing(places),
+    save: (state, tx, key, solved) => {
+      tx.act_for(operator, key.shop)
+      save(edit state, tx, key.id, solved)
+    },
+  )
 }
 
 fn solve_job(job: jobs.Job<JobKey>) -> List<Solution> {

@@ -92,7 +92,8 @@ test "a sheet repeats each part as it was sent" with scenarios {
 test "whatever fails, an accepted job is solved, and a retry doesn't add another" with scenarios {
   with_server(() => {
     ann = open_shop("ann").with_header("idempotency-key", "k")
-    job = job_of([bracket("90"), bracket("135")])
+    size = each(2, max_small_job_parts + 1)
+    job = job_of(List.filled_by(size, i => bracket(if i == 0 { "90" } else { "135" })))
     first = simulate(() => {
       reply = ann.post("/jobs", job)
       wait(1s)
@@ -198,20 +199,20 @@ test "a job that needs minutes of the workers' time is solved in one try"
     with Solvers = new_solvers(), Fs, Disk, FileInfo, FileControl = FakeDisk.new() {
   part = Part { name: "", material: "S235", conditions: usual, bends: [Bend { target: 90 }] }
   with saved_state.Store = database.open() {
-    database.change(rules.no_caller(), (_, tx) => enqueue(edit tx, "job"))
+    database.change(rules.no_caller(), (_, tx) => enqueue(edit tx, "job", 1_000))
     _ = tasks.race(
       () => { _ = tasks.sleep(251s) },
       () => {
         _ = tasks.all(
           () => tasks.each_index(worker_count, _ => work_queue.worker(Solvers, solve_slowly)),
-          () => Unsolved {}.run_calls(database, :exact, options: pacing, _ => {
+          () => LargeJobs {}.run_calls(database, :exact, options: pacing(large_job_places), _ => {
             _ = solve_parts("ann", List.filled(1_000, part))
           }),
         )
       },
     )
 
-    expect database.jobs().count(Unsolved {}) == 0
+    expect database.jobs().count(LargeJobs {}) == 0
   }
 }
 
@@ -236,7 +237,7 @@ fn send_jobs(operator: Operator, shops: [Text], id: Str, size: Size) {
       tx.act_for(operator, shop)
       state.jobs.insert((shop, id), Private(shop, Job { created_at: tx.now }))
       for index in 0..size { state.parts.insert((shop, id, index), Private(shop, part)) }
-      enqueue(edit tx, id)
+      enqueue(edit tx, id, size)
     })
   }
 }
