@@ -21,12 +21,15 @@ const small_jobs = 9
 const crowd_shops = 300
 
 // Starts the server, and waits until it says that it's ready.
-fn start(data: Setting) -> exec.Child {
+fn start(data: Setting, memory: Setting = "2G") -> exec.Child {
   program = settings.program("PROGRAM") else panic("PROGRAM isn't set")
   options = exec.Start {
     output: :pipe,
     error: :inherit,
-    settings: [exec.EnvVar { name: "DATA", value: data }],
+    settings: [
+      exec.EnvVar { name: "DATA", value: data },
+      exec.EnvVar { name: "STET_MEMORY", value: memory },
+    ],
     overrides: exec.any_environment(),
   }
 
@@ -155,7 +158,22 @@ fn check_many_backlogs() {
   _ = exec.stop(server, :kill, 0s)
 }
 
+// These sheets take under a third of the memory, but solving them all at once would take more
+// than there is.
+fn check_little_memory() {
+  server = start("little_memory", memory: "256M")
+  crowd = busy_shops(64)
+  deadline = Clock.monotonic() + 2m
+  while crowd.any(shop => queued_count(shop) > 0) {
+    if Clock.monotonic() > deadline { panic("jobs that fit in memory weren't solved") }
+    _ = tasks.sleep(100ms)
+  }
+
+  _ = exec.stop(server, :kill, 0s)
+}
+
 fn main() {
   check_one_backlog()
   check_many_backlogs()
+  check_little_memory()
 }
