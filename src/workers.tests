@@ -216,23 +216,29 @@ test "a job that needs minutes of the workers' time is solved in one try"
   }
 }
 
-// Runs a scene beside the real queues, on workers that take a second over each part.
-fn with_slow_workers(operator: Operator, scene: concurrent fn() fails error.Error) {
+// Runs a scene beside the real queues, and workers that solve each part by `solve`.
+fn with_workers(
+  operator: Operator,
+  solve: concurrent fn(Part) -> Solution,
+  scene: concurrent fn() fails error.Error,
+) {
   _ = tasks.race(
     () => scene(),
     () => {
       _ = tasks.all(
-        () => tasks.each_index(worker_count, _ => work_queue.worker(Solvers, solve_slowly)),
+        () => tasks.each_index(worker_count, _ => work_queue.worker(Solvers, solve)),
         () => run_jobs(operator),
       )
     },
   )
 }
 
-// Saves a job of `size` parts for each of these shops, all at one moment.
+// Saves a job of `size` parts for each of these shops, all at one moment. A part is named for
+// its shop and job.
 fn send_jobs(operator: Operator, shops: [Text], id: Str, size: Size) {
-  part = Part { name: "", material: "S235", conditions: usual, bends: [Bend { target: 90 }] }
+  bends: List<Bend> = [Bend { target: 90 }]
   for shop in shops {
+    part = Part { name: "{shop}/{id}", material: "S235", conditions: usual, bends }
     database.change(rules.no_caller(), (state, tx) => {
       tx.act_for(operator, shop)
       state.jobs.insert((shop, id), Private(shop, Job { created_at: tx.now }))
@@ -261,13 +267,54 @@ test "a one-piece job waits for about 20 parts from each busy shop at most, what
   var opened = database.open()
   operator = opened.operator()
   with saved_state.Store = edit opened {
-    with_slow_workers(operator, () => {
+    with_workers(operator, solve_slowly, () => {
       for id in ["first", "second"] { send_jobs(operator, busy, id, size) }
       _ = tasks.sleep(2.5s)
 
       send_jobs(operator, ["small"], "repair", 1)
       patience = 1s * (25 * shop_count / worker_count)
       expect becomes_done("small", "repair", patience)
+    })
+  }
+}
+
+port BegunJobs {
+  add(name: Str)
+}
+
+shared type JobNames { names: Set<Text> = Set() }
+
+JobNames is BegunJobs {
+  fn add(edit self, name: Str) { @names.add(name) }
+}
+
+fn note_and_solve(part: Part) -> Solution {
+  BegunJobs.add(part.name)
+  solve_slowly(part)
+}
+
+// A job's parts are in memory from when it's begun until it's done, at up to 4 KB each.
+test "at most 10,000 parts are in hand at once, however many shops are busy"
+    with BegunJobs = JobNames {},
+      Solvers = new_solvers(),
+      Fs, Disk, FileInfo, FileControl = FakeDisk.new() {
+  set_time_limit(120s)
+  (shop_count, size) = each((300, 20), (300, 100), (12, 1_000))
+  busy = List.filled_by(shop_count, i => "busy {i}")
+  var opened = database.open()
+  operator = opened.operator()
+  with saved_state.Store = edit opened {
+    with_workers(operator, note_and_solve, () => {
+      for id in ["first", "second"] { send_jobs(operator, busy, id, size) }
+      for _ in 0..10 {
+        _ = tasks.sleep(30s)
+        in_hand = BegunJobs.names.keys().count(name => {
+          (shop, some(id)) = name.cut('/') else panic("a part is named for its shop and job")
+          not is_done(shop, id)
+        })
+
+        expect 0 < in_hand * size <= 10_000
+      }
     })
   }
 }
