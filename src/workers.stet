@@ -18,8 +18,11 @@ import ./state { Job, PartTable, State, database }
 
 const worker_count = 4
 const max_small_job_parts = 20
+
+// A running job keeps its parts and their solutions in memory, which is 4 MB for the largest. More
+// places wouldn't solve jobs any faster, since these keep the workers busy.
 const small_job_places = 64
-const large_job_places = 256
+const large_job_places = 8
 
 // A shop that sends many jobs doesn't take more of the places. A try has no time limit, since busy
 // shops stretch each other's jobs, and one that's cut off starts over.
