@@ -28,8 +28,8 @@
 - A part has one thickness and one set of tools. One that needs a tool change is sent as two.
 - A job uses the tolerance and the springback of the moment when it was sent, and its sheet never
   changes. To use what has been learned since, send it again.
-- A job of up to 20 parts never waits for a larger one to end, even one from its own shop. Among
-  jobs of either size, shops take turns, so a larger job may wait for one from each busy shop.
+- Jobs of up to 20 parts, of up to 200 and of more wait in three separate lines, so a job may pass a
+  larger one from its own shop. In each line, it may wait for a job from each other busy shop.
 - A job's bends all appear together, when it's done. A refused bend doesn't affect the others, but a
   part that's invalid (400) or has an unknown material (422) refuses the whole job.
 - A sheet's angles are rounded to 0.01°, and the tolerance applies to the rounded angle. A refusal's

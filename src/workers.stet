@@ -1,8 +1,8 @@
 // Solves jobs in the background, fairly among shops.
 //
 // A job waits in the store, so it outlasts a crash. Once it has one of the places for running jobs,
-// it hands its parts to `Solvers` a few at a time. Small jobs have a queue and places of their own,
-// so that none waits for a large one to end.
+// it hands its parts to `Solvers` a few at a time. Each size of job has a queue and places of its
+// own, so that none waits for a much larger one to end.
 import json { Json }
 import runtime
 import sha256
@@ -17,18 +17,26 @@ import ./parts { Part, Solution }
 import ./state { Job, PartTable, State, database }
 
 const worker_count = 4
-const max_small_job_parts = 20
 
 // A running job keeps its parts and their solutions in memory, which is 4 MB for the largest. More
 // places wouldn't solve jobs any faster, since these keep the workers busy.
-const small_job_places = 64
-const large_job_places = 8
+table JobSize | places: Size {
+  small       | 64
+  medium      | 16
+  large       | 4
+}
+
+table job_size(part_count: Size) -> JobSize {
+  0..=20   => :small
+  21..=200 => :medium
+  else     => :large
+}
 
 // A shop that sends many jobs doesn't take more of the places. A try has no time limit, since busy
 // shops stretch each other's jobs, and one that's cut off starts over.
-fn pacing(places: Int) -> jobs.Options {
+fn pacing(size: JobSize) -> jobs.Options {
   jobs.Options {
-    max_concurrent: places,
+    max_concurrent: size.places,
     max_concurrent_per_owner: 2,
     give_up: :not_ever,
     try_timeout: forever,
@@ -39,17 +47,23 @@ pub locked port Solvers = work_queue.Queue<Part, Solution>
 
 // It has room for every part that the running jobs can offer at once.
 pub fn new_solvers() -> work_queue.Queue<Part, Solution> {
-  work_queue.new((small_job_places + large_job_places) * worker_count, reserve: 0)
+  work_queue.new(JobSize.all.sum(size => size.places) * worker_count, reserve: 0)
 }
 
 pub data JobKey { shop: Text, id: Text }
 pub JobKey is Json { is_saved = true }
 
 type SmallJobs {}
+type MediumJobs {}
 type LargeJobs {}
 
 SmallJobs is jobs.Queue {
   name = "unsolved_small"
+  Value = JobKey
+}
+
+MediumJobs is jobs.Queue {
+  name = "unsolved_medium"
   Value = JobKey
 }
 
@@ -61,10 +75,11 @@ LargeJobs is jobs.Queue {
 // Call this in the change that saves the job.
 pub fn enqueue(edit tx: Tx, id: Str, part_count: Size) {
   shop = copy tx.user_id
-  if part_count <= max_small_job_parts {
-    SmallJobs {}.add(edit tx, shop, JobKey { shop, id })
-  } else {
-    LargeJobs {}.add(edit tx, shop, JobKey { shop, id })
+  key = JobKey { shop, id }
+  match job_size(part_count) {
+    :small => SmallJobs {}.add(edit tx, shop, key)
+    :medium => MediumJobs {}.add(edit tx, shop, key)
+    :large => LargeJobs {}.add(edit tx, shop, key)
   }
 }
 
@@ -78,22 +93,17 @@ pub fn start(edit router: http.Router<Text>) {
 
 fn run_jobs(operator: Operator) {
   _ = tasks.all(
-    () => run_queue(SmallJobs {}, small_job_places, operator),
-    () => run_queue(LargeJobs {}, large_job_places, operator),
+    () => run_queue(SmallJobs {}, :small, operator),
+    () => run_queue(MediumJobs {}, :medium, operator),
+    () => run_queue(LargeJobs {}, :large, operator),
   )
 }
 
-fn run_queue<Q: jobs.Queue of JobKey>(queue: Q, places: Int, operator: Operator) {
-  queue.run(
-    database,
-    :exact,
-    solve_job,
-    options: pacing(places),
-    save: (state, tx, key, solved) => {
-      tx.act_for(operator, key.shop)
-      save(edit state, tx, key.id, solved)
-    },
-  )
+fn run_queue<Q: jobs.Queue of JobKey>(queue: Q, size: JobSize, operator: Operator) {
+  queue.run(database, :exact, solve_job, options: pacing(size), save: (state, tx, key, solved) => {
+    tx.act_for(operator, key.shop)
+    save(edit state, tx, key.id, solved)
+  })
 }
 
 fn solve_job(job: jobs.Job<JobKey>) -> List<Solution> {

@@ -92,7 +92,7 @@ test "a sheet repeats each part as it was sent" with scenarios {
 test "whatever fails, an accepted job is solved, and a retry doesn't add another" with scenarios {
   with_server(() => {
     ann = open_shop("ann").with_header("idempotency-key", "k")
-    size = each(2, max_small_job_parts + 1)
+    size = each(2, 21, 201)
     job = job_of(List.filled_by(size, i => bracket(if i == 0 { "90" } else { "135" })))
     first = simulate(() => {
       reply = ann.post("/jobs", job)
@@ -205,7 +205,7 @@ test "a job that needs minutes of the workers' time is solved in one try"
       () => {
         _ = tasks.all(
           () => tasks.each_index(worker_count, _ => work_queue.worker(Solvers, solve_slowly)),
-          () => LargeJobs {}.run_calls(database, :exact, options: pacing(large_job_places), _ => {
+          () => LargeJobs {}.run_calls(database, :exact, options: pacing(:large), _ => {
             _ = solve_parts("ann", List.filled(1_000, part))
           }),
         )
@@ -278,6 +278,23 @@ test "a one-piece job waits for about 20 parts from each busy shop at most, what
   }
 }
 
+test "a job of 50 parts is done before any of 20 busy shops' largest"
+    with Solvers = new_solvers(), Fs, Disk, FileInfo, FileControl = FakeDisk.new() {
+  busy = List.filled_by(20, i => "busy {i}")
+  var opened = database.open()
+  operator = opened.operator()
+  with saved_state.Store = edit opened {
+    with_workers(operator, solve_slowly, () => {
+      send_jobs(operator, busy, "batch", 1_000)
+      _ = tasks.sleep(2.5s)
+
+      send_jobs(operator, ["small"], "order", 50)
+      expect becomes_done("small", "order", 3m)
+      expect not busy.any(shop => is_done(shop, "batch"))
+    })
+  }
+}
+
 port BegunJobs {
   add(name: Str)
 }
@@ -299,7 +316,7 @@ test "at most 10,000 parts are in hand at once, however many shops are busy"
       Solvers = new_solvers(),
       Fs, Disk, FileInfo, FileControl = FakeDisk.new() {
   set_time_limit(120s)
-  (shop_count, size) = each((300, 20), (300, 100), (12, 1_000))
+  (shop_count, size) = each((300, 20), (300, 100), (60, 200), (12, 1_000))
   busy = List.filled_by(shop_count, i => "busy {i}")
   var opened = database.open()
   operator = opened.operator()
