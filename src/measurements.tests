@@ -95,6 +95,17 @@ test "only a bend that was given a depth can be measured" with scenarios {
   })
 }
 
+test "measuring a sheet that was left flat doesn't change later depths" with scenarios {
+  with_server(() => {
+    ann = open_shop("ann")
+    flat = new_sheet(ann, bracket("180")).text_at("id")
+    replies = List.filled_by(4, _ => measure(ann, flat, "179.5"))
+    expect new_sheet(ann, bracket("90")).json_at("parts.0.bends.0.depth_mm") == "6.92"
+    expect replies.all(reply => reply.status() == 409 and reply.text_at("error") == "not_bent")
+    expect ann.get("/materials/S235/springback").int_at("items.size") == 0
+  })
+}
+
 test "narrower bounds pull in what was learned, and deleting the material forgets it"
     with scenarios {
   with_server(() => {
