@@ -20,9 +20,12 @@ pub fn Material.allows(self, springback: Springback) -> Bool { @lowest <= spring
 // Returns the springback to use after a bend that `current` predicts at `predicted` was measured.
 //
 // It moves by half of the miss, so that one operator's error fades. The miss isn't scaled up to a
-// right angle, so a slight bend, which says little about springback, also moves it little.
+// right angle, which would magnify the error in measuring a slight bend.
 pub fn Material.learn(self, current: Springback, predicted: Angle, measured: Angle) -> Springback {
   require @lowest <= current <= @highest
+
+  // No springback explains a miss on a flat sheet, so learning from one would never settle.
+  proved require predicted < 180
 
   claim @lowest <= result <= @highest
   claim -@max_step <= result - current <= @max_step
