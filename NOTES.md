@@ -36,8 +36,9 @@
   nearest angle is rounded up at the deepest stroke, so that asking for it always gets a depth.
 - A number with too many places is refused, and not rounded. Sizes take three, and depths and angles
   take two. src/units.stet has their ranges. A shoulder's radius can't be larger than the V opening.
-- A measurement is taken to be of a bend made at its sheet's depth. A bend with no depth, or whose
-  material has been deleted, can't be measured (409).
+- A measurement is taken to be of a bend made at its sheet's depth. A bend can't be measured
+  (409) if it has no depth, if it's predicted to stay flat at 180°, or if the shop no longer has a
+  material of its name.
 - A measurement moves the springback by half of its miss, which is how far it is from the angle that
   today's springback predicts at that depth. The step and the bounds then apply.
 - Tooling is known by its punch radius, V opening, V angle and shoulder radii, in either order. The

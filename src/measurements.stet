@@ -59,6 +59,9 @@ fn record(caller: SignedIn<Text>, request: Request, id: Str, sent: Measurement) 
     known = viewer.learned(state, part.material, setup)
       else Learned { springback: material.initial, measurements: 0 }
     predicted = Conditions { ..part.conditions, springback: known.springback }.predicted(depth)
+    if predicted == 180 {
+      fail error.conflict("That bend leaves the sheet flat, with no springback.", code: "not_bent")
+    }
 
     learned = Learned {
       springback: material.learn(known.springback, predicted, sent.angle_deg),
