@@ -7,6 +7,16 @@
   when the sheet bottoms out. A die may give it, and is taken to be 88° if it doesn't.
 - **Is a target reached if the deepest stroke falls short of it, but by less than the tolerance?**
   No. That stroke would be a clipped depth, so the bend is refused with the nearest reachable angle.
+  On an 88° die, a springback of 2° is enough to refuse a right angle, with 90.06° as the nearest.
+- **Should a slight bend teach as much as a right angle?** It does, unless it's flat. Nine readings
+  of 175.4° on a 175° crease take a springback from 1.5° to a bound of 3°, which changes right angles
+  on those tools by 1.5°. The alternative is to ignore bends that are more open than some angle.
+- **Should a sheet be measurable after its material is deleted and added again?** It is, and teaches
+  the new material of that name. That suits starting afresh, but not reusing a name for another metal.
+- **Who may sign up, and how much may all shops keep together?** Anyone may, and only each shop has a
+  quota, so strangers can fill the memory. A sheet grows when it's solved, so accepted jobs then stay
+  queued until there's room. The alternatives are invitations, or keeping sheets on disk.
+- **Does a shop need to change or reset its password?** There's no route for either.
 - **Who sets a material's bounds and step?** Each shop sets its own, and learns only from its own
   measurements. There are no built-in materials.
 - **Which bending model?** The sheet wraps the punch's nose, and runs straight from there to each

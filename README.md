@@ -10,7 +10,8 @@ the service learns the springback of each material, thickness and tooling.
     tmp/main
 
 It listens on `HOST` and `PORT` (127.0.0.1:8080), and keeps its data in the folder `DATA` (data/).
-If it's called by a domain name, list that in `HOSTS`.
+If it's called by a domain name, list that in `HOSTS`. All sheets are also kept in memory, so allow
+about 250 MB for each shop that fills its quota with the largest jobs.
 
 Sign up a shop, describe a material, and make a key for the planning software:
 
@@ -79,7 +80,7 @@ Send an `Idempotency-Key` header with a job or a measurement, so that a retry do
   deeper never opens the angle, and that rounding never takes an angle across its target. Those two
   are only tested.
 - Learning keeps a springback within the material's bounds, moves it by no more than the step, and
-  never moves it against the measurement.
+  never moves it against the measurement. Nothing is learned from a bend that's predicted to stay flat.
 
 **Proved of the saved data,** for every route and background job, including any that's added later:
 - A saved depth or refusal is the solver's answer for that part and target.
@@ -87,9 +88,11 @@ Send an `Idempotency-Key` header with a job or a measurement, so that a retry do
 - A job has every outcome if it's done, and none before. No part is kept without its job.
 - A sheet changes only by getting its outcomes, once, or by being deleted whole. That the workers'
   answers belong to the parts that they replace is checked on every save.
-- A saved springback is within its material's bounds. One change moves it by at most the step, or
-  just inside new bounds that exclude it.
-- A shop changes only its own rows.
+- A learned springback is within its material's bounds. One change moves it by at most the step, or
+  just inside new bounds that exclude it. A job keeps the springback that it was sent with, even if
+  the bounds are narrowed afterwards.
+- A shop changes only its own settings, materials, jobs and springbacks. Accounts and keys are left
+  to Stet's libraries.
 
 All but the first are also checked on every save. These proofs trust Stet's store, and are about
 what a change saves, so they don't say that a request is accepted or that a job gets done.
@@ -100,6 +103,7 @@ what a change saves, so they don't say that a request is accepted or that a job 
 - The sheet that's built from a part shows its safe depth, tolerance and springback, and each bend's
   own target and outcome. A refused bend has no depth.
 - A stored row can be opened only for the shop that's signed in, or that a change or a job is for.
+  That doesn't cover what rows are filed under: job ids, materials' names and measured tooling.
 
 **Only checked on every save:** a shop's quotas.
 
@@ -111,7 +115,8 @@ what a change saves, so they don't say that a request is accepted or that a job 
 - Finding the right tolerance and springback for a part, and the handlers that join the proved steps
   to a request and its JSON reply, including the word for each refusal.
 - That a measurement is applied to its own setup, and that learning settles on the true springback.
-- That accepted jobs outlast crashes, disk faults and long waits for the workers.
-- That a small job passes another shop's backlog, in simulation and on the built server.
+- That accepted jobs outlast crashes, disk faults and long waits for the workers, and that many
+  large jobs get solved in little memory, as long as their sheets fit.
+- That a small job passes the backlogs of up to 300 shops, in simulation and on the built server.
 - That no reply shows one shop another's data, or depends on its tolerance, materials, jobs or
   measurements. How long a reply takes isn't covered.

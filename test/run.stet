@@ -1,5 +1,5 @@
 // Checks the built server, for what a simulation can't show: real sockets and files, the largest
-// jobs, and how long a small job takes beside them.
+// jobs, the memory that they need, and how long a small job takes beside them.
 import exec
 import json { Json }
 import settings
