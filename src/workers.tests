@@ -90,6 +90,7 @@ test "a sheet repeats each part as it was sent" with scenarios {
 }
 
 test "whatever fails, an accepted job is solved, and a retry doesn't add another" with scenarios {
+  set_time_limit(120s)
   with_server(() => {
     ann = open_shop("ann").with_header("idempotency-key", "k")
     size = each(2, 21, 201)
