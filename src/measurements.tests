@@ -106,6 +106,17 @@ test "measuring a sheet that was left flat doesn't change later depths" with sce
   })
 }
 
+test "measuring a crease doesn't spoil right angles" with scenarios {
+  with_server(() => {
+    ann = open_shop("ann")
+    (part, angle) = (bracket("90,175"), each("175.4", "174.6"))
+    first = new_sheet(ann, part)
+    for _ in 0..9 { _ = measure(ann, first.text_at("id"), angle, bend: 1) }
+    expect new_sheet(ann, part).json_at("parts.0.bends.0")
+      == `{"target_deg":90.00,"depth_mm":6.92,"predicted_deg":89.97}`
+  })
+}
+
 test "narrower bounds pull in what was learned, and deleting the material forgets it"
     with scenarios {
   with_server(() => {

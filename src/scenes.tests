@@ -54,7 +54,7 @@ pub fn sheet_of(shop: TestClient, job: Str) -> Reply {
   shop.get("/jobs/{job}")
 }
 
-// Reports the angle of a job's first bend.
-pub fn measure(shop: TestClient, job: Str, angle: Str) -> Reply {
-  shop.post("/jobs/{job}/measurements", "\{\"part\":0,\"bend\":0,\"angle_deg\":{angle}}")
+// Reports the angle of a bend on a job's first part.
+pub fn measure(shop: TestClient, job: Str, angle: Str, bend: Size = 0) -> Reply {
+  shop.post("/jobs/{job}/measurements", "\{\"part\":0,\"bend\":{bend},\"angle_deg\":{angle}}")
 }
