@@ -17,6 +17,7 @@ import ./keys
 import ./materials
 import ./measurements
 import ./shops
+import ./springback
 import ./state { database }
 import ./workers
 
@@ -26,6 +27,9 @@ claim never uses private_rows.read_as except [
   access.writer_for,
   access.worker_for,
 ]
+
+// Only `record` learns, so its claim about slight bends covers every route and job.
+claim never uses springback.Material.learn except [measurements.record]
 
 fn add_routes(edit router: http.Router<Text>) {
   accounts.add_routes(edit router)

@@ -4,12 +4,12 @@ import json { Json }
 import server/http { Request, Response, SignedIn }
 import server/private_rows { Private }
 import server/verbs { Verbs }
-import ./access
+import ./access { Viewer }
 import ./geometry { Setup }
 import ./keys { keys_allowed }
 import ./paging { Page, Wanted }
 import ./solver { Conditions }
-import ./state { Learned, database }
+import ./state { Learned, State, database }
 import ./units { Angle, DieAngle, Opening, Radius, Springback, Thickness }
 
 pub fn add_routes(edit router: http.Router<Text>) {
@@ -46,6 +46,11 @@ fn learned_view(setup: Setup, learned: Learned) -> LearnedView {
 
 fn record(caller: SignedIn<Text>, request: Request, id: Str, sent: Measurement) -> Response {
   database.write(request, caller, (state, tx) => {
+    // Measuring changes nothing, unless the bend's target on its sheet is 135° or sharper.
+    claim identical(state, old state)
+      or target_of(old state, access.writer_for(old tx), id, sent.part, sent.bend) is some(target)
+        and target <= 135
+
     viewer = access.writer_for(tx)
     part = error.found(viewer.part(state, id, sent.part))
     some(:solved(depth, _)) = error.found(part.bends.get(sent.bend)).outcome
@@ -72,6 +77,11 @@ fn record(caller: SignedIn<Text>, request: Request, id: Str, sent: Measurement) 
     state.learned.put(key, Private(tx.user_id, learned))
     http.json_of(200, learned_view(key.2, learned))
   })
+}
+
+spec fn target_of(state: State, viewer: Viewer, job: Str, part: Size, bend: Size) -> Angle? {
+  stored = try state.parts.row((viewer.shop_id(), job, part))
+  (try viewer.peek(stored)).bends.get(bend)?.target
 }
 
 fn list(caller: SignedIn<Text>, request: Request, name: Str, wanted: Wanted) -> Page<LearnedView> {
