@@ -8,9 +8,6 @@
 - **Is a target reached if the deepest stroke falls short of it, but by less than the tolerance?**
   No. That stroke would be a clipped depth, so the bend is refused with the nearest reachable angle.
   On an 88° die, a springback of 2° is enough to refuse a right angle, with 90.06° as the nearest.
-- **Should a slight bend teach as much as a right angle?** It does, unless it's flat. Nine readings
-  of 175.4° on a 175° crease take a springback from 1.5° to a bound of 3°, which changes right angles
-  on those tools by 1.5°. The alternative is to ignore bends that are more open than some angle.
 - **Should a sheet be measurable after its material is deleted and added again?** It is, and teaches
   the new material of that name. That suits starting afresh, but not reusing a name for another metal.
 - **Who may sign up, and how much may all shops keep together?** Anyone may, and only each shop has a
@@ -33,6 +30,7 @@
 5. A job that was accepted gets its setup sheet, even if the server crashes.
 6. Another shop's backlog doesn't hold up my one-piece job.
 7. No other shop can see or change my jobs, my settings or what was learned from my measurements.
+8. No measurement of a bend whose target is more open than 135° changes any depth that I'm given.
 
 ## Other rules
 - A part has one thickness and one set of tools. One that needs a tool change is sent as two.
@@ -48,7 +46,8 @@
   take two. src/units.stet has their ranges. A shoulder's radius can't be larger than the V opening.
 - A measurement is taken to be of a bend made at its sheet's depth. A bend can't be measured
   (409) if it has no depth, if it's predicted to stay flat at 180°, or if the shop no longer has a
-  material of its name.
+  material of its name. Those come before `too_slight`, which a slight bend gets even at the quota
+  of springbacks, since it would add none.
 - A measurement moves the springback by half of its miss, which is how far it is from the angle that
   today's springback predicts at that depth. The step and the bounds then apply.
 - Tooling is known by its punch radius, V opening, V angle and shoulder radii, in either order. The

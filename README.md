@@ -44,6 +44,10 @@ The sheet repeats each part with the springback and tolerance that were used, an
 | `pinches` | The punch and the sheet are too wide to go that far between the shoulders |
 | `between_steps` | No whole hundredth of a millimetre is within the shop's tolerance |
 
+Only a bend whose target is 135° or sharper teaches. A more open one has too little springback to
+measure, so reporting it gets 409 `too_slight` and changes nothing, whatever the angle was. It still
+gets its depth from what sharper bends have taught.
+
 ## Routes
 
 | Route | Takes a key | What it does |
@@ -81,6 +85,8 @@ Send an `Idempotency-Key` header with a job or a measurement, so that a retry do
   are only tested.
 - Learning keeps a springback within the material's bounds, moves it by no more than the step, and
   never moves it against the measurement. Nothing is learned from a bend that's predicted to stay flat.
+- Measuring a bend whose target is more open than 135° changes none of the saved settings, materials,
+  sheets or springbacks.
 
 **Proved of the saved data,** for every route and background job, including any that's added later:
 - A saved depth or refusal is the solver's answer for that part and target.
@@ -114,7 +120,8 @@ what a change saves, so they don't say that a request is accepted or that a job 
   that asking for the nearest angle gets a depth.
 - Finding the right tolerance and springback for a part, and the handlers that join the proved steps
   to a request and its JSON reply, including the word for each refusal.
-- That a measurement is applied to its own setup, and that learning settles on the true springback.
+- That a measurement of a sharper bend is accepted and applied to its own setup, and that learning
+  settles on the true springback.
 - That accepted jobs outlast crashes, disk faults and long waits for the workers, and that many
   large jobs get solved in little memory, as long as their sheets fit.
 - That a small job passes the backlogs of up to 300 shops, in simulation and on the built server.

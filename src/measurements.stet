@@ -12,6 +12,9 @@ import ./solver { Conditions }
 import ./state { Learned, State, database }
 import ./units { Angle, DieAngle, Opening, Radius, Springback, Thickness }
 
+// A bend that's more open than this has too little springback for a protractor to tell.
+const most_open_target: Angle = 135
+
 pub fn add_routes(edit router: http.Router<Text>) {
   router.with(keys_allowed, group => {
     group.write("POST /jobs/:id/measurements", record)
@@ -53,7 +56,8 @@ fn record(caller: SignedIn<Text>, request: Request, id: Str, sent: Measurement) 
 
     viewer = access.writer_for(tx)
     part = error.found(viewer.part(state, id, sent.part))
-    some(:solved(depth, _)) = error.found(part.bends.get(sent.bend)).outcome
+    bend = error.found(part.bends.get(sent.bend))
+    some(:solved(depth, _)) = bend.outcome
       else fail error.conflict("That bend hasn't been given a depth.", code: "no_depth")
     material = viewer.material(state, part.material)
       else fail error.conflict("That part's material has been deleted.", code: "unknown_material")
@@ -66,6 +70,10 @@ fn record(caller: SignedIn<Text>, request: Request, id: Str, sent: Measurement) 
     predicted = Conditions { ..part.conditions, springback: known.springback }.predicted(depth)
     if predicted == 180 {
       fail error.conflict("That bend leaves the sheet flat, with no springback.", code: "not_bent")
+    }
+
+    if bend.target > most_open_target {
+      fail error.conflict("That bend is too slight to show its springback.", code: "too_slight")
     }
 
     learned = Learned {

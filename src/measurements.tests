@@ -117,6 +117,63 @@ test "measuring a crease doesn't spoil right angles" with scenarios {
   })
 }
 
+fn expect_conflict(reply: Reply, code: Str) {
+  expect (reply.status(), reply.text_at("error")) == (409, code)
+}
+
+test "only a target of 135° or sharper teaches, and other refusals come first" with scenarios {
+  with_server(() => {
+    (ann, owner) = (open_shop("ann"), log_in("ann"))
+    _ = owner.put("/materials/S235", steel.replace(":1,", ":0.5,"))
+    part = bracket("90,175,135,135.01,180,60")
+    first = new_sheet(ann, part)
+    job = first.text_at("id")
+    depths = List.filled_by(4, bend => first.json_at("parts.0.bends.{bend}.depth_mm"))
+    expect depths == ["6.92", "0.38", "3.26", "3.26"]
+
+    for _ in 0..9 {
+      expect_conflict(measure(ann, job, "175.4", bend: 1), "too_slight")
+    }
+
+    expect_conflict(measure(ann, job, "90", bend: 1), "too_slight")
+    expect ann.get("/materials/S235/springback").int_at("items.size") == 0
+    expect new_sheet(ann, part).json_at("parts") == first.json_at("parts")
+
+    expect_conflict(measure(ann, job, "135.4", bend: 3), "too_slight")
+    taught = measure(ann, job, "135.4", bend: 2)
+    expect taught.status() == 200
+    expect (taught.json_at("springback_deg"), taught.int_at("measurements")) == ("1.70", 1)
+
+    expect_conflict(measure(ann, job, "174.6", bend: 1), "too_slight")
+    expect ann.get("/materials/S235/springback").json_at("items") == "[{taught.body}]"
+    expect_conflict(measure(ann, job, "179.5", bend: 4), "not_bent")
+    expect_conflict(measure(ann, job, "60", bend: 5), "no_depth")
+
+    expect owner.delete("/materials/S235").status() == 204
+    expect_conflict(measure(ann, job, "175.4", bend: 1), "unknown_material")
+  })
+}
+
+test "a slight bend that was refused a depth gets no_depth" with scenarios {
+  with_server(() => {
+    ann = open_shop("ann")
+    shallow = bracket("150").replace(`"safe_depth_mm":8`, `"safe_depth_mm":1`)
+    expect_conflict(measure(ann, new_sheet(ann, shallow).text_at("id"), "150"), "no_depth")
+  })
+}
+
+test "a slight bend gets its depth from what sharper ones have taught" with scenarios {
+  with_server(() => {
+    ann = open_shop("ann")
+    before = new_sheet(ann, bracket("140,100"))
+    _ = measure(ann, before.text_at("id"), "180", bend: 1)
+    after = new_sheet(ann, bracket("140"))
+    expect after.json_at("parts.0.springback_deg") == "2.00"
+    expect [before, after].map(sheet => sheet.json_at("parts.0.bends.0.depth_mm"))
+      == ["2.90", "2.92"]
+  })
+}
+
 test "narrower bounds pull in what was learned, and deleting the material forgets it"
     with scenarios {
   with_server(() => {
