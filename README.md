@@ -13,6 +13,12 @@ It listens on `HOST` and `PORT` (127.0.0.1:8080), and keeps its data in the fold
 If it's called by a domain name, list that in `HOSTS`. All sheets are also kept in memory, so allow
 about 250 MB for each shop that fills its quota with the largest jobs.
 
+**Set `JOIN_CODE` on any server that strangers can reach.** Without it anyone can sign up, and fill
+the memory. With it, `POST /join` needs the same text in `join_code`, beside the name and password,
+or gets 403 `bad_join_code`. Shops that have already joined don't need it. It has to have at least 16
+bytes, or the server won't start. Guesses aren't slowed down, so make it random, as by
+`openssl rand -hex 16`.
+
 Sign up a shop, describe a material, and make a key for the planning software:
 
     field() { python3 -c "import json, sys; print(json.load(sys.stdin)['$1'])"; }
@@ -110,6 +116,8 @@ what a change saves, so they don't say that a request is accepted or that a job 
   own target and outcome. A refused bend has no depth.
 - A stored row can be opened only for the shop that's signed in, or that a change or a job is for.
   That doesn't cover what rows are filed under: job ids, materials' names and measured tooling.
+- Only `POST /join` calls the library's sign-up, and only once the join code's check has passed. If
+  there's a code, that check passes just for a text that has the same SHA-256 hash.
 
 **Only checked on every save:** a shop's quotas.
 
@@ -125,5 +133,6 @@ what a change saves, so they don't say that a request is accepted or that a job 
 - That accepted jobs outlast crashes, disk faults and long waits for the workers, and that many
   large jobs get solved in little memory, as long as their sheets fit.
 - That a small job passes the backlogs of up to 300 shops, in simulation and on the built server.
+- Reading `JOIN_CODE` and the code that was sent, and that the code is in no reply, log or file.
 - That no reply shows one shop another's data, or depends on its tolerance, materials, jobs or
   measurements. How long a reply takes isn't covered.

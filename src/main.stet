@@ -4,6 +4,7 @@
 import cores
 import settings
 import system
+import server/account
 import server/auth
 import server/config
 import server/http
@@ -13,6 +14,7 @@ import server/saved_state
 import ./access
 import ./accounts
 import ./bend_jobs
+import ./join_code
 import ./keys
 import ./materials
 import ./measurements
@@ -31,6 +33,10 @@ claim never uses private_rows.read_as except [
 // Only `record` learns, so its claim about slight bends covers every route and job.
 claim never uses springback.Material.learn except [measurements.record]
 
+// Only `join` makes accounts, so there's no way round the join code.
+claim never uses account.sign_up_with_rules except [accounts.join]
+claim never uses members.add_account except [accounts.join]
+
 fn add_routes(edit router: http.Router<Text>) {
   accounts.add_routes(edit router)
   keys.add_routes(edit router)
@@ -46,11 +52,13 @@ fn sign_in(request: http.SignInRequest) -> auth.SignIn<Text> {
   members.identify_caller(request, database.members())
 }
 
-// HOSTS lists the names that the server answers to, and DATA is the folder for its data.
+// HOSTS lists the names that the server answers to, and DATA is the folder for its data. If there's
+// a JOIN_CODE, signing up takes it.
 pub fn main() {
   system.private_file_modes()  // so that this machine's other users can't read what it saves
   host = settings.host("HOST") else "127.0.0.1"
   port = settings.port("PORT") else 8080
+  admission = join_code.from_settings()
 
   http_config = http.Config {
     max_body: 65_536,
@@ -59,7 +67,9 @@ pub fn main() {
 
   // Check the settings first, since opening the data may upgrade it, and that can't be undone.
   http_config.validate(host)
-  with saved_state.Store = database.open(), workers.Solvers = workers.new_solvers() {
+  with saved_state.Store = database.open(),
+      workers.Solvers = workers.new_solvers(),
+      settings.Given = settings.give(admission) {
     cores.each(config.core_count(port), _ => {
       http.serve(
         host,
