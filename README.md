@@ -59,6 +59,7 @@ gets its depth from what sharper bends have taught.
 | Route | Takes a key | What it does |
 |-|-|-|
 | `POST /join`, `/login`, `/logout` | | A shop's account and its sessions |
+| `POST /password` | | Changes its password, given `password` and `new_password` |
 | `POST /keys`, `GET /keys`, `DELETE /keys/:id` | | Its API keys |
 | `GET /shop`, `PUT /shop` | To read | Its tolerance, as `{"tolerance_deg": 0.5}`, which is the default |
 | `GET /materials`, `PUT` and `DELETE /materials/:name` | To read | Its materials |
@@ -69,6 +70,9 @@ gets its depth from what sharper bends have taught.
 
 Lists of jobs, materials and springbacks take `limit`, and `from` with the `next` of the page before.
 Send an `Idempotency-Key` header with a job or a measurement, so that a retry doesn't count twice.
+
+Changing the password ends all of the shop's sessions and keys, and answers with a new session's
+`token`. **Planning software then needs a new key.** A forgotten password can't be reset.
 
 - An **angle** is between the flanges, so a flat sheet has 180°.
 - A **depth** is from where the punch first touches the sheet.
@@ -134,5 +138,7 @@ what a change saves, so they don't say that a request is accepted or that a job 
   large jobs get solved in little memory, as long as their sheets fit.
 - That a small job passes the backlogs of up to 300 shops, in simulation and on the built server.
 - Reading `JOIN_CODE` and the code that was sent, and that the code is in no reply, log or file.
+- That a new password ends the old one and every earlier session and key, through races, crashes and
+  restarts, and that the shop keeps its data and queued jobs.
 - That no reply shows one shop another's data, or depends on its tolerance, materials, jobs or
   measurements. How long a reply takes isn't covered.

@@ -1,6 +1,7 @@
-// A shop's account: signing up, and logging in and out.
+// A shop's account: signing up, logging in and out, and changing its password.
 import error
 import settings
+import unicode
 import server/account
 import server/http { Anyone, NoLimit, Request, Response, SignedIn }
 import server/members
@@ -15,6 +16,7 @@ pub fn add_routes(edit router: http.Router<Text>) {
   router.with(members.slow, group => {
     group.write("POST /join", join)
     group.write("POST /login", log_in)
+    group.write("POST /password", change_password)
   })
 }
 
@@ -22,10 +24,8 @@ pub fn add_routes(edit router: http.Router<Text>) {
 fn join(_: Anyone<NoLimit>, request: Request) -> Response {
   claim before members.sign_up_by_name { last Admission.lets_in returned true }
 
-  // This comes first, or the sign-up's 409 would tell a stranger which names are taken. A code that
-  // can't be read as text is as good as none.
-  sent = account.text_if_sent(request, "join_code") catch error.Error { status: 400, .. } { none }
-  if not settings.Given<Admission>.get().lets_in(sent) {
+  // This comes first, or the sign-up's 409 would tell a stranger which names are taken.
+  if not settings.Given<Admission>.get().lets_in(text_if_any(request, "join_code")) {
     fail error.forbidden("Signing up takes this server's join code.", code: "bad_join_code")
   }
 
@@ -38,4 +38,23 @@ fn log_in(_: Anyone<NoLimit>, request: Request) -> Response {
 
 fn log_out(caller: SignedIn<Text>, request: Request) -> Response {
   members.log_out(request, caller, database)
+}
+
+// This ends all of the shop's sessions and keys, and adds a new session's token to the reply.
+fn change_password(caller: SignedIn<Text>, request: Request) -> Response {
+  (current, new) = (account.password_in(request), account.password_in(request, "new_password"))
+  new_text = text_if_any(request, "new_password")
+  members.new_password(request, caller, current, new, database, (_, member) => {
+    // The library applies its other rules for a password here too, but this one only at sign-up.
+    if new_text is some(text) and unicode.name_key(text) == unicode.name_key(member.name) {
+      fail error.bad_request("The password can't be the shop's name.", code: "bad_password")
+    }
+
+    member.to_response()
+  })
+}
+
+// Returns none if the body's field is missing, isn't text, or has a NUL, as no name or code can.
+fn text_if_any(request: Request, field: Literal) -> Text? {
+  account.text_if_sent(request, field) catch error.Error { status: 400, .. } { none }
 }

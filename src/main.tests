@@ -14,7 +14,9 @@ fn named_part(name: Str) -> Text {
 
 // If a test below can't make a route's request work, send that route one here.
 fn set_up_shop(name: Str) -> Customer {
-  (owner, spare) = (sign_up(name), log_in(name))
+  _ = sign_up(name)
+    .post("/password", "password={name}+password&new_password={name}+password", :form)
+  (owner, spare) = (log_in(name), log_in(name))
   _ = owner.put("/materials/{name}-steel", steel)
   (planner, old_key) = (with_key(name, create_key(owner)), create_key(owner))
   job = sheet_of(planner, submit_job(planner, [named_part(name)])).text_at("id")

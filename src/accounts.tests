@@ -1,0 +1,188 @@
+import json
+import tasks
+import server/scenarios {
+  Reply, TestClient, anonymous, as_user, kill, power_loss, set_disk_fault, start, stored_rows, wait,
+}
+import ./scenes {
+  bracket, create_key, measure, open_shop, sheet_of, sign_up, submit_job, with_key, with_server,
+}
+
+const old_password = "acme password"
+const new_password = "another long password"
+
+fn change(shop: TestClient, from: Str, to: Str) -> Reply {
+  shop.post("/password", json.object().put("password", from).put("new_password", to).finish())
+}
+
+fn credentials(name: Str, password: Str) -> Text {
+  json.object().put("name", name).put("password", password).finish()
+}
+
+fn try_login(password: Str) -> Reply { anonymous().post("/login", credentials("acme", password)) }
+
+fn session_from(reply: Reply) -> TestClient { as_user("acme").with_login(reply) }
+
+fn statuses(clients: [TestClient]) -> List<Int> { clients.map(it => it.get("/jobs").status()) }
+
+test "a change of password that's refused changes nothing" with scenarios {
+  with_server(() => {
+    (planner, owner, spare) = (open_shop("acme"), scenes.log_in("acme"), scenes.log_in("acme"))
+    expect change(planner, old_password, new_password).status() == 401
+    expect change(anonymous(), old_password, new_password).status() == 401
+    expect change(owner, "a wrong password", new_password).status() == 403
+    expect change(owner, "", new_password).status() == 403
+    expect change(owner, old_password, "short").status() == 400
+    expect owner.post("/password", `{"password":"acme password"}`).status() == 400
+    expect owner.post("/password", `{"new_password":"another long password"}`).status() == 400
+
+    expect statuses([planner, owner, spare]) == [200, 200, 200]
+    expect [old_password, new_password].map(it => try_login(it).status()) == [200, 401]
+  })
+}
+
+test "a new password is refused just when signing up would refuse it" with scenarios {
+  (name, password, status) = each(
+    ("Straßenbau", "1234567", 400),
+    ("Straßenbau", "iloveyou", 400),
+    ("Straßenbau", "x".repeat(4_097), 400),
+    ("Straßenbau", "Straßenbau", 400),
+    ("Straßenbau", "STRASSENBAU", 400),
+    ("Straßenbau", " straßenbau\t", 400),
+    ("Straßenbau", "\u{2003}straßenbau", 400),
+    ("Métallerie", "me\u{301}tallerie", 400),
+    ("Me\u{301}tallerie", "MÉTALLERIE", 400),
+    ("Métallerie", "Metallerie", 200),
+    ("Straßenbau", "Straßenbau!", 200),
+    ("Straßenbau", "Straßenbau\u{0}", 200),
+    ("Straßenbau", "qz7 wk2p", 200),
+    ("Straßenbau", "x".repeat(4_096), 200),
+  )
+
+  with_server(() => {
+    expect anonymous().post("/join", credentials(name, password)).status() == status
+  })
+
+  with_server(() => {
+    owner = session_from(anonymous().post("/join", credentials(name, old_password)))
+    expect change(owner, old_password, password).status() == status
+    is_changed = status == 200
+    expect statuses([owner]) == [if is_changed { 401 } else { 200 }]
+    login = anonymous()
+      .post("/login", credentials(name, if is_changed { password } else { old_password }))
+    expect login.status() == 200
+  })
+}
+
+test "a new password ends every earlier way in, even after a restart" with scenarios {
+  with_server(() => {
+    (planner, owner, spare) = (open_shop("acme"), scenes.log_in("acme"), scenes.log_in("acme"))
+    other_shop = [sign_up("bolt"), open_shop("cole")]
+    job = submit_job(planner, [bracket("90")])
+    changed = change(owner, old_password, new_password)
+    expect changed.status() == 200
+
+    for _ in 0..2 {
+      expect statuses([planner, owner, spare]) == [401, 401, 401]
+      expect try_login(old_password).status() == 401
+      expect sheet_of(session_from(changed), job).json_at("parts.0.bends.0.depth_mm") == "6.92"
+      expect statuses([session_from(try_login(new_password))] + other_shop) == [200, 200, 200]
+      power_loss()
+      start([])
+    }
+  })
+}
+
+test "going back to an old password, or keeping it, revives no session or key" with scenarios {
+  with_server(() => {
+    (planner, first) = (open_shop("acme"), scenes.log_in("acme"))
+    between = each(new_password, old_password)
+    second = session_from(change(first, old_password, between))
+    third = session_from(change(second, between, old_password))
+    expect statuses([planner, first, second, third]) == [401, 401, 401, 200]
+  })
+}
+
+test "repeating an earlier request with its idempotency key doesn't get back in" with scenarios {
+  with_server(() => {
+    body = credentials("acme", old_password)
+    join = anonymous().with_header("idempotency-key", "a").new_request("POST", "/join", body)
+    login = anonymous().with_header("idempotency-key", "b").new_request("POST", "/login", body)
+    _ = join.send()
+    owner = session_from(login.send()).with_header("idempotency-key", "c")
+    expect change(owner, old_password, new_password).status() == 200
+
+    expect (join.send().status(), login.send().status()) == (409, 401)
+    expect change(owner, old_password, new_password).status() == 401
+  })
+}
+
+test "a shop keeps its data and its queued jobs when it changes its password" with scenarios {
+  with_server(() => {
+    (planner, owner) = (open_shop("acme"), scenes.log_in("acme"))
+    _ = owner.put("/shop", `{"tolerance_deg":0.25}`)
+    first = sheet_of(planner, submit_job(planner, [bracket("100")])).text_at("id")
+    _ = measure(planner, first, "100.8")
+    paths = ["/shop", "/materials", "/materials/S235/springback", "/jobs/{first}"]
+    before = paths.map(path => owner.get(path).body)
+
+    // Solving takes no time in a scene, so a slow disk keeps these jobs queued.
+    set_disk_fault(:slow(200ms))
+    jobs = tasks.map_index(20, _ => submit_job(planner, [bracket("100")]))
+    renewed = session_from(change(owner, old_password, new_password))
+    expect renewed.get("/jobs").contains("queued")
+    set_disk_fault(:ok)
+
+    for job in jobs {
+      expect sheet_of(renewed, job).json_at("parts.0.bends.0.depth_mm") == "6.02"
+    }
+
+    expect paths.map(path => renewed.get(path).body) == before
+    expect renewed.get("/keys").int_at("items.size") == 0
+    key = renewed.post("/keys", `{"label":"planner","password":"another long password"}`)
+    expect statuses([with_key("acme", key)]) == [200]
+  })
+}
+
+test "a login or a key that races a change of password doesn't outlast it" with scenarios {
+  with_server(() => {
+    (owner, thief) = (sign_up("acme"), scenes.log_in("acme"))
+    (changed, login, key) = simulate(
+      only: [],
+      () => tasks.all(
+        () => change(owner, old_password, new_password),
+        () => try_login(old_password),
+        () => create_key(thief),
+      ),
+    )
+
+    expect statuses([session_from(changed), thief]) == [200, 401]
+    if login.status() == 200 { expect statuses([session_from(login)]) == [401] }
+    if key.status() == 201 { expect statuses([with_key("acme", key)]) == [401] }
+  })
+}
+
+test "of two changes of password at once, one wins" with scenarios {
+  with_server(() => {
+    (sessions, passwords) =
+      ([sign_up("acme"), scenes.log_in("acme")], [new_password, "a third password"])
+    replies = simulate(
+      only: [],
+      () => tasks.map_index(2, i => change(sessions[i], old_password, passwords[i])),
+    )
+    won = replies.map(reply => reply.status() == 200)
+    expect won.count(it => it) == 1
+    for i in 0..2 { expect (try_login(passwords[i]).status() == 200) == won[i] }
+  })
+}
+
+test "whatever fails, a password changes together with its sessions and keys" with scenarios {
+  with_server(() => {
+    (planner, owner) = (open_shop("acme"), scenes.log_in("acme"))
+    reply = simulate(() => change(owner, old_password, new_password))
+
+    is_changed = try_login(new_password).status() == 200
+    if reply.end is :status(200) { expect is_changed }
+    earlier = statuses([planner, owner]) + [try_login(old_password).status()]
+    expect earlier == List.filled(3, if is_changed { 401 } else { 200 })
+  })
+}
