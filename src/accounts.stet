@@ -56,5 +56,5 @@ fn change_password(caller: SignedIn<Text>, request: Request) -> Response {
 
 // Returns none if the body's field is missing, isn't text, or has a NUL, as no name or code can.
 fn text_if_any(request: Request, field: Literal) -> Text? {
-  account.text_if_sent(request, field) catch error.Error { status: 400, .. } { none }
+  account.text_if_sent(request, field) catch error.Error { status: 400 | 415, .. } { none }
 }

@@ -29,6 +29,10 @@ test "while a join code is set, signing up takes it, and older shops carry on" w
       expect (reply.status(), reply.body) == (403, refused.body)
     }
 
+    for body in ["", "[]", `{"name":`] {
+      expect anonymous().post("/join", body).body == refused.body
+    }
+
     expect login_status("bolt") == 401
 
     // A name that's taken, or isn't valid, gets the same reply.
@@ -78,7 +82,8 @@ test "the join code is in no reply, log or file" with scenarios {
 test "the server won't start with a join code of under 16 bytes" with scenarios {
   with_server(() => {
     kill()
-    ended = run_command("JOIN_CODE={each("", "fifteen-letters")}")
+    not_utf8 = system.decode_file_name(List.filled(15, u8(0xff)))
+    ended = run_command("JOIN_CODE={each("", "fifteen-letters", not_utf8)}")
     expect ended.exit_code == 2
     expect ended.stderr.contains("JOIN_CODE: must have at least 16 bytes")
     expect not ended.stderr.contains("fifteen-letters")
