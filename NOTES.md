@@ -56,7 +56,7 @@
   up would take, so it can't be the shop's name. It may be one that the shop has had before, and
   still ends every session and key. The shop keeps its data, and its queued jobs.
 - After several wrong passwords on `POST /password` and `POST /keys` together, a shop gets one try
-  every 30 s, whichever of its sessions sent them.
+  every 30 s, and otherwise 429, whichever of its sessions sent them.
 - A shop may keep 100,000 parts, 1,000 materials and 10,000 learned springbacks. Past that it gets
   409, and nothing is deleted for it.
 - There's no quota for all shops together. A sheet grows when it's solved, so once the memory is full,

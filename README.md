@@ -120,8 +120,8 @@ what a change saves, so they don't say that a request is accepted or that a job 
   own target and outcome. A refused bend has no depth.
 - A stored row can be opened only for the shop that's signed in, or that a change or a job is for.
   That doesn't cover what rows are filed under: job ids, materials' names and measured tooling.
-- Only `POST /join` calls the library's sign-up, and only once the join code's check has passed. If
-  there's a code, that check passes just for a text that has the same SHA-256 hash.
+- Only `POST /join` signs a shop up with a password, and only once the join code's check has passed.
+  If there's a code, that check passes just for a text that has the same SHA-256 hash.
 
 **Only checked on every save:** a shop's quotas.
 
@@ -137,7 +137,8 @@ what a change saves, so they don't say that a request is accepted or that a job 
 - That accepted jobs outlast crashes, disk faults and long waits for the workers, and that many
   large jobs get solved in little memory, as long as their sheets fit.
 - That a small job passes the backlogs of up to 300 shops, in simulation and on the built server.
-- Reading `JOIN_CODE` and the code that was sent, and that the code is in no reply, log or file.
+- Reading `JOIN_CODE` and the code that was sent, handing both to the check, and that the code is in
+  no reply, log or file.
 - That a new password ends the old one and every earlier session and key, through races, crashes and
   restarts, and that the shop keeps its data and queued jobs.
 - That no reply shows one shop another's data, or depends on its tolerance, materials, jobs or

@@ -30,10 +30,10 @@ claim never uses private_rows.read_as except [
   access.worker_for,
 ]
 
-// Only `record` learns, so its claim about slight bends covers every route and job.
+// Only `record` learns from a measurement, and it has the claim about slight bends.
 claim never uses springback.Material.learn except [measurements.record]
 
-// Only `join` makes accounts, so there's no way round the join code.
+// Only `join` signs shops up, and it has the claim about the join code.
 claim never uses account.sign_up_with_rules except [accounts.join]
 claim never uses members.add_account except [accounts.join]
 
