@@ -1,9 +1,7 @@
 # Notes
 
 ## Open questions
-- **Which bending model?** The sheet wraps the punch's nose, and runs straight from there to each
-  shoulder. The larger radius that a sheet takes in a wide V, and the flex of the machine, aren't
-  modeled. Springback absorbs what it can of them. Nothing has been compared with a real press.
+None.
 
 ## Rules that must always hold
 1. A depth on my setup sheet gives a predicted angle, after springback, within my tolerance of the
@@ -18,22 +16,32 @@
 8. No measurement of a bend whose target is more open than 135° changes any depth that I'm given.
 9. While a join code is set, nobody gets an account without it.
 10. Once I've changed my password, no earlier password, session or key gets into my shop.
+11. What's measured at one inside radius never changes a depth at another.
+12. At the inside radius that its sheet shows, every depth is within my tolerance and safe depth, and
+    stops before the sheet bottoms out or pinches.
+13. With 0% and no radius on the part, every depth and refusal is that of a sheet that wraps the
+    punch, as it was before materials had a percentage.
 
 ## Other rules
-- A part has one thickness and one set of tools. One that needs a tool change is sent as two.
+- A part has one thickness, one set of tools and one inside radius. One that needs a tool change is
+  sent as two.
+- A percentage of the V opening is rounded to the nearest thousandth of a millimetre, with halves
+  going up. A radius that a part gives is used even if the percentage would give a larger one.
+- `radius_percent` and `inside_radius_mm` may be left out, but like other fields can't be null (400).
 - Each part gives its die's safe depth, and a die is 88° unless it says otherwise.
 - A target past the deepest stroke is refused, however little it misses by. On an 88° die, a
   springback of 2° is enough to refuse a right angle, with 90.06° as the nearest.
-- A job uses the tolerance and the springback of the moment when it was sent, and its sheet never
-  changes. To use what has been learned since, send it again.
+- A job uses the tolerance, the percentage and the springback of the moment when it was sent, and its
+  sheet never changes. To use what has been learned since, send it again.
 - Jobs of up to 20 parts, of up to 200 and of more wait in three separate lines, so a job may pass a
   larger one from its own shop. In each line, it may wait for a job from each other busy shop.
 - A job's bends all appear together, when it's done. A refused bend doesn't affect the others, but a
   part that's invalid (400) or has an unknown material (422) refuses the whole job.
 - A sheet's angles are rounded to 0.01°, and the tolerance applies to the rounded angle. A refusal's
   nearest angle is rounded up at the deepest stroke, so that asking for it always gets a depth.
-- A number with too many places is refused, and not rounded. Sizes take three, and depths and angles
-  take two. src/units.stet has their ranges. A shoulder's radius can't be larger than the V opening.
+- A number with too many places is refused, and not rounded. Sizes take three, depths and angles
+  take two, and a percentage takes one. src/units.stet has their ranges. A shoulder's radius can't be
+  larger than the V opening.
 - A measurement is taken to be of a bend made at its sheet's depth. A bend can't be measured
   (409) if it has no depth, if it's predicted to stay flat at 180°, or if the shop no longer has a
   material of its name. Those come before `too_slight`, which a slight bend gets even at the quota
@@ -43,6 +51,12 @@
   today's springback predicts at that depth. The step and the bounds then apply.
 - Tooling is known by its punch radius, V opening, V angle and shoulder radii, in either order. The
   safe depth isn't part of it.
+- Each inside radius has its own springback, which starts from the initial one. It's the same
+  springback whether the radius came from the punch, the percentage or the part. Bounds, deleting and
+  the quota cover every radius.
+- Finding a percentage refuses whatever measuring that bend would, except at the quota. It judges by
+  the sheet's own tolerance and today's initial springback, whatever has been learned. It saves
+  nothing, so it ignores an `Idempotency-Key`.
 - Each shop sets its own materials, with their bounds and step. None are built in.
 - A springback may be negative, down to -10°, for a press that bends further than predicted.
 - Narrowing a material's bounds pulls what was learned inside them at once, even by more than a
