@@ -1,0 +1,40 @@
+// test/before_radius is the data of a server that was built before sheets had an inside radius,
+// less its padding. Its shop put S235, sent a bracket, and reported 89.37° for its right angle. It
+// then sent a second bracket, and the server was killed before it had solved that.
+import server/scenarios { TestClient, as_user, start, write_file }
+import ./main
+import ./scenes { measure, sheet_of }
+
+const old_files: [(Str, [u8])] = embed "../test/before_radius/"
+const planner_key = "key_7879a29bff5d66f278b4b967fe4f6c00"
+const measured_job = "06647b054e71f0b52ebf27cbabc59f1e"
+const queued_job = "06647b054ea8a047c22ca04228231b63"
+
+fn with_old_data(scene: fn(TestClient)) {
+  scenarios.run(main.main, autostart: false, () => {
+    for (name, bytes) in old_files { write_file("data/{name}", bytes) }
+    start([])
+    scene(as_user("ann").with_header("authorization", "Bearer {planner_key}"))
+  })
+}
+
+test "old sheets and springbacks are kept, and an old queued job is solved" with scenarios {
+  with_old_data(ann => {
+    expect ann.get("/materials").json_at("items")
+      == `[{"name":"S235","min_springback_deg":0.50,"initial_springback_deg":1.50,`
+        + `"max_springback_deg":3.00,"max_step_deg":0.50}]`
+    expect ann.get("/materials/S235/springback").json_at("items")
+      == `[{"thickness_mm":2.000,"punch_radius_mm":1.000,`
+        + `"v_opening_mm":16.000,"shoulder_radii_mm":[1.500,1.500],"die_angle_deg":88.00,`
+        + `"springback_deg":1.20,"measurements":1}]`
+
+    expect ann.get("/jobs/{measured_job}").json_at("parts.0.bends")
+      == `[{"target_deg":90.00,"depth_mm":6.92,"predicted_deg":89.97},`
+        + `{"target_deg":120.00,"depth_mm":4.36,"predicted_deg":120.06},`
+        + `{"target_deg":60.00,"refused":"bottoms_out","nearest_deg":89.57}]`
+    expect sheet_of(ann, queued_job).json_at("parts.0.bends.0.depth_mm") == "6.89"
+
+    again = measure(ann, measured_job, "89.37")
+    expect (again.json_at("springback_deg"), again.int_at("measurements")) == ("1.05", 2)
+  })
+}

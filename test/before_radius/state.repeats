@@ -1,0 +1,1 @@
+®οjΐK"ΞRµ’Τ!I+	άγvd]P―hÒ2ΙpΰΌqΞ+
