@@ -1,15 +1,35 @@
 // The angle that a sheet takes at each depth of the punch.
 //
-// The sheet wraps the punch's nose, and a straight flank runs from there to each of the die's
-// shoulders. The two shoulders may differ, so each flank has its own tilt, and the bend is their
-// sum.
+// The sheet curves round the nose of a punch of its inside radius, and a straight flank runs from
+// there to each of the die's shoulders. The two shoulders may differ, so each flank has its own
+// tilt, and the bend is their sum.
 import math { pi }
 import extra/dual { Dual, Elementary }
+import server/store
 import ./units { Depth, DieAngle, Opening, Radius, RamTravel, Springback, Thickness }
 
-// A sheet's thickness and the shape of its tooling. `v_opening` is measured between the corners
-// that the V would have if its shoulders weren't rounded.
+// A sheet's thickness and inside radius, and the shape of its tooling. `v_opening` is measured
+// between the corners that the V would have if its shoulders weren't rounded. The angles depend on
+// `inside_radius`, and not on `punch_radius`.
 pub data Setup {
+  thickness: Thickness,
+  punch_radius: Radius,
+  v_opening: Opening,
+  die_angle: DieAngle,
+  left_shoulder: Radius,
+  right_shoulder: Radius,
+  inside_radius: Radius,
+}
+
+pub Setup is Ordered
+
+pub Setup is store.Row {
+  version = 2
+  fn upgrade(take old: SetupV1) -> Setup { old.wrapping_its_punch() }
+}
+
+// A Setup as it was saved before sheets had an inside radius. Old keys depend on its fields' order.
+pub data SetupV1 {
   thickness: Thickness,
   punch_radius: Radius,
   v_opening: Opening,
@@ -18,7 +38,20 @@ pub data Setup {
   right_shoulder: Radius,
 }
 
-pub Setup is Ordered
+pub SetupV1 is Ordered
+pub SetupV1 is store.Row
+
+pub fn SetupV1.wrapping_its_punch(self) -> Setup {
+  Setup {
+    thickness: @thickness,
+    punch_radius: @punch_radius,
+    v_opening: @v_opening,
+    die_angle: @die_angle,
+    left_shoulder: @left_shoulder,
+    right_shoulder: @right_shoulder,
+    inside_radius: @punch_radius,
+  }
+}
 
 // A die that's turned round is the same tooling, so this puts the smaller shoulder on the left.
 pub fn Setup.either_way_round(self) -> Setup {
@@ -37,7 +70,7 @@ fn Setup.face_tilt(self) -> F64 { (90.0 - F64(@die_angle) / 2.0).to_radians() }
 fn Setup.flank(self, shoulder: Radius) -> Flank {
   Flank {
     span: F64(@v_opening) / 2.0 + F64(shoulder) * (@face_tilt() / 2.0).tan(),
-    offset: F64(@punch_radius) + F64(@thickness) + F64(shoulder),
+    offset: F64(@inside_radius) + F64(@thickness) + F64(shoulder),
   }
 }
 

@@ -3,7 +3,7 @@ import ./samples { v16 }
 // A slow model, which finds a flank's tilt in degrees by another route. It hangs a line from the
 // outside of the sheet at the nose, and tilts it until it clears the shoulder.
 fn model_tilt(setup: Setup, shoulder: Radius, depth: Depth) -> F64 {
-  (outer, radius) = (F64(setup.punch_radius) + F64(setup.thickness), F64(shoulder))
+  (outer, radius) = (F64(setup.inside_radius) + F64(setup.thickness), F64(shoulder))
 
   // The shoulder's centre is one radius from the top of the die, and one from the face of the V.
   half_v = (F64(setup.die_angle) / 2.0).to_radians()
@@ -30,6 +30,7 @@ test "with sharp tools and a foil, half the opening makes a right angle" {
     die_angle: 60,
     left_shoulder: 0,
     right_shoulder: 0,
+    inside_radius: 0,
   }
 
   expect (foil.predict(0, 50).angle - 90.0).abs() < 0.01
@@ -73,7 +74,7 @@ test "the stroke ends at whichever limit comes first" {
   expect v16.deepest_stroke(20) == Stroke { depth: 6.96, limit: :bottoms_out }
 
   // The nose and the sheet make a circle of radius 10, which rests in a gap of 12 at a depth of 2.
-  wide = Setup { ..v16, punch_radius: 8, v_opening: 12, left_shoulder: 0, right_shoulder: 0 }
+  wide = Setup { ..v16, inside_radius: 8, v_opening: 12, left_shoulder: 0, right_shoulder: 0 }
   expect wide.deepest_stroke(20) == Stroke { depth: 1.99, limit: :pinches }
 }
 
@@ -84,7 +85,7 @@ test "no stroke bends a sheet past the die's own angle" (setup: Setup) {
 // Says what the sheet hits on one side at this depth, from how far the nose's centre is from the
 // nearest point of the die. That point is either on the shoulder or on the face of the V.
 fn model_contact(setup: Setup, shoulder: Radius, depth: F64) -> Limit? {
-  (outer, radius) = (F64(setup.punch_radius) + F64(setup.thickness), F64(shoulder))
+  (outer, radius) = (F64(setup.inside_radius) + F64(setup.thickness), F64(shoulder))
   half_v = (F64(setup.die_angle) / 2.0).to_radians()
   centre_x = F64(setup.v_opening) / 2.0 + radius / half_v.cos() - radius * half_v.tan()
   rise = outer - depth + radius
@@ -134,6 +135,7 @@ test "a sheet that meets the face just below the shoulder bottoms out" {
     die_angle: 141.97,
     left_shoulder: 0,
     right_shoulder: 0,
+    inside_radius: 0.016,
   }
 
   expect setup.deepest_stroke(20) == Stroke { depth: 10.76, limit: :bottoms_out }

@@ -28,6 +28,7 @@ data Measurement is Json { part: Size, bend: Size, angle_deg: Angle }
 data LearnedView is Json {
   thickness_mm: Thickness,
   punch_radius_mm: Radius,
+  inside_radius_mm: Radius,
   v_opening_mm: Opening,
   shoulder_radii_mm: [Radius; 2],
   die_angle_deg: DieAngle,
@@ -39,6 +40,7 @@ fn learned_view(setup: Setup, learned: Learned) -> LearnedView {
   LearnedView {
     thickness_mm: setup.thickness,
     punch_radius_mm: setup.punch_radius,
+    inside_radius_mm: setup.inside_radius,
     v_opening_mm: setup.v_opening,
     shoulder_radii_mm: [setup.left_shoulder, setup.right_shoulder],
     die_angle_deg: setup.die_angle,

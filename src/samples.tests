@@ -11,6 +11,7 @@ pub const v16 = Setup {
   die_angle: 88,
   left_shoulder: 1.5,
   right_shoulder: 1.5,
+  inside_radius: 1,
 }
 
 pub const usual = Conditions { setup: v16, safe_depth: 8, springback: 1.5, tolerance: 0.5 }

@@ -35,6 +35,7 @@ test "the nearest angle isn't rounded to one that's out of reach" {
     die_angle: 20,
     left_shoulder: 0,
     right_shoulder: 0,
+    inside_radius: 0.003,
   }
 
   conditions = Conditions { setup, safe_depth: 0.31, springback: 0, tolerance: 0.01 }
@@ -109,11 +110,12 @@ test "asking for the nearest reachable angle gets a depth" (conditions: Conditio
 test "every mix of the smallest and largest inputs is solved or refused" {
   setup = Setup {
     thickness: each(0.01, 200),
-    punch_radius: each(0, 1000),
+    punch_radius: 0,
     v_opening: each(1, 1000),
     die_angle: each(20, 170),
     left_shoulder: each(0, 1000),
     right_shoulder: each(0, 1000),
+    inside_radius: each(0, 1000),
   }
 
   conditions = Conditions { ..usual, setup, safe_depth: each(0, 1000), springback: each(-10, 45) }

@@ -3,7 +3,7 @@ import server/private_rows { Private }
 import server/saved_state { Tx }
 import server/store
 import ./access { Viewer }
-import ./geometry { Setup }
+import ./geometry { Setup, SetupV1 }
 import ./parts { Part }
 import ./springback { Material }
 import ./units { Springback, Tolerance }
@@ -31,7 +31,12 @@ pub type State {
   pub learned: store.Table<(Text, Text, Setup), Private<Learned>> = store.Table(),  // by material
 }
 
-pub State is store.Tables
+pub State is store.Tables { learned as store.key_version(2, by: with_inside_radius) }
+
+fn with_inside_radius(old: (Text, Text, SetupV1)) -> (Text, Text, Setup)? {
+  (shop, material, setup) = old
+  (shop, material, setup.wrapping_its_punch())
+}
 
 pub const database = saved_state.Database<State>.new()
 

@@ -1,7 +1,7 @@
 // test/before_radius is the data of a server that was built before sheets had an inside radius,
 // less its padding. Its shop put S235, sent a bracket, and reported 89.37° for its right angle. It
 // then sent a second bracket, and the server was killed before it had solved that.
-import server/scenarios { TestClient, as_user, start, write_file }
+import server/scenarios { TestClient, as_user, kill, start, write_file }
 import ./main
 import ./scenes { measure, sheet_of }
 
@@ -24,7 +24,7 @@ test "old sheets and springbacks are kept, and an old queued job is solved" with
       == `[{"name":"S235","min_springback_deg":0.50,"initial_springback_deg":1.50,`
         + `"max_springback_deg":3.00,"max_step_deg":0.50}]`
     expect ann.get("/materials/S235/springback").json_at("items")
-      == `[{"thickness_mm":2.000,"punch_radius_mm":1.000,`
+      == `[{"thickness_mm":2.000,"punch_radius_mm":1.000,"inside_radius_mm":1.000,`
         + `"v_opening_mm":16.000,"shoulder_radii_mm":[1.500,1.500],"die_angle_deg":88.00,`
         + `"springback_deg":1.20,"measurements":1}]`
 
@@ -32,9 +32,17 @@ test "old sheets and springbacks are kept, and an old queued job is solved" with
       == `[{"target_deg":90.00,"depth_mm":6.92,"predicted_deg":89.97},`
         + `{"target_deg":120.00,"depth_mm":4.36,"predicted_deg":120.06},`
         + `{"target_deg":60.00,"refused":"bottoms_out","nearest_deg":89.57}]`
+    for job in [measured_job, queued_job] {
+      expect ann.get("/jobs/{job}").json_at("parts.0.inside_radius_mm") == "1.000"
+    }
+
     expect sheet_of(ann, queued_job).json_at("parts.0.bends.0.depth_mm") == "6.89"
 
     again = measure(ann, measured_job, "89.37")
     expect (again.json_at("springback_deg"), again.int_at("measurements")) == ("1.05", 2)
+
+    kill()
+    start([])
+    expect ann.get("/materials/S235/springback").json_at("items") == "[{again.body}]"
   })
 }

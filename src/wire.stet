@@ -40,6 +40,7 @@ pub fn NewPart.setup(self) -> Setup {
     die_angle: @die.angle_deg,
     left_shoulder,
     right_shoulder,
+    inside_radius: @punch_radius_mm,
   }
 }
 
@@ -54,6 +55,7 @@ pub data PartView {
   material: Text,
   thickness_mm: Thickness,
   punch_radius_mm: Radius,
+  inside_radius_mm: Radius,
   die: Die,
   springback_deg: Springback,
   tolerance_deg: Tolerance,
@@ -78,6 +80,8 @@ pub fn job_view(id: Str, job: Job) -> JobView {
 }
 
 pub fn part_view(part: Part) -> PartView {
+  claim result.punch_radius_mm == part.conditions.setup.punch_radius
+  claim result.inside_radius_mm == part.conditions.setup.inside_radius
   claim result.die.safe_depth_mm == part.conditions.safe_depth
   claim result.tolerance_deg == part.conditions.tolerance
   claim result.springback_deg == part.conditions.springback
@@ -90,6 +94,7 @@ pub fn part_view(part: Part) -> PartView {
     material: part.material,
     thickness_mm: setup.thickness,
     punch_radius_mm: setup.punch_radius,
+    inside_radius_mm: setup.inside_radius,
     die: Die {
       v_opening_mm: setup.v_opening,
       shoulder_radii_mm: [setup.left_shoulder, setup.right_shoulder],

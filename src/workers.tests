@@ -79,11 +79,10 @@ test "a sheet repeats each part as it was sent" with scenarios {
   with_server(() => {
     ann = open_shop("ann")
     die = `{"v_opening_mm":20.125,"shoulder_radii_mm":[3.000,0.500],"angle_deg":85.50,"safe_depth_mm":9.25}`
-    sent =
-      `"name":"lid","material":"S235","thickness_mm":2.505,"punch_radius_mm":0.800,"die":` + die
-    sheet = sheet_of(ann, submit_job(ann, ["\{{sent},\"targets_deg\":[180]}"]))
+    sent = `"name":"lid","material":"S235","thickness_mm":2.505,"punch_radius_mm":0.800`
+    sheet = sheet_of(ann, submit_job(ann, ["\{{sent},\"die\":{die},\"targets_deg\":[180]}"]))
     expect sheet.json_at("parts.0")
-      == "\{{sent},"
+      == "\{{sent},\"inside_radius_mm\":0.800,\"die\":{die},"
         + `"springback_deg":1.50,"tolerance_deg":0.50,`
         + `"bends":[{"target_deg":180.00,"depth_mm":0.00,"predicted_deg":180.00}]}`
   })
