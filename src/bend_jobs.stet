@@ -82,7 +82,7 @@ fn new_part(state: State, viewer: Viewer, sent: NewPart) -> Part? {
   }
 
   material = try viewer.material(state, sent.material)
-  setup = sent.setup()
+  setup = sent.setup(material.radius_percent)
   conditions = Conditions {
     setup,
     safe_depth: sent.die.safe_depth_mm,

@@ -9,13 +9,13 @@ import ./access { Viewer }
 import ./geometry { Setup }
 import ./keys { keys_allowed }
 import ./paging { Page, Wanted }
-import ./springback { Material }
+import ./springback { Material, Step }
 import ./state { Learned, MaterialName, LearnedTable, database }
+import ./units { Percent, Springback }
 
 pub fn add_routes(edit router: http.Router<Text>) {
   router.with(keys_allowed, group => group.read("GET /materials", list))
 
-  // allow(mass-assignment): the shop sets every field of a material
   router.write("PUT /materials/:name", put)
   router.write("DELETE /materials/:name", delete)
 }
@@ -34,11 +34,36 @@ fn list(caller: SignedIn<Text>, request: Request, wanted: Wanted) -> Page<NamedM
   })
 }
 
-fn put(caller: SignedIn<Text>, request: Request, name: Str, material: Material) -> Response {
+data NewMaterial {
+  min_springback_deg: Springback,
+  initial_springback_deg: Springback,
+  max_springback_deg: Springback,
+  max_step_deg: Step,
+  radius_percent: Percent? = none,
+}
+  where min_springback_deg <= initial_springback_deg <= max_springback_deg,
+    "has to have its initial springback within its bounds"
+
+NewMaterial is Json { null_is_none = false }
+
+// `present` is the material that has this one's name, if there is one.
+fn NewMaterial.replacing(self, present: Material?) -> Material {
+  Material {
+    lowest: @min_springback_deg,
+    initial: @initial_springback_deg,
+    highest: @max_springback_deg,
+    max_step: @max_step_deg,
+    radius_percent: @radius_percent else present?.radius_percent else 0,
+  }
+}
+
+fn put(caller: SignedIn<Text>, request: Request, name: Str, sent: NewMaterial) -> Response {
   _ = error.check_field("name", MaterialName.of(name), "must have 1 to 64 bytes, and no slash")
   database.write(request, caller, (state, tx) => {
+    viewer = access.writer_for(tx)
+    material = sent.replacing(viewer.material(state, name))
     state.materials.put((tx.user_id, name), Private(tx.user_id, material))
-    pull_into_bounds(edit state.learned, access.writer_for(tx), name, material)
+    pull_into_bounds(edit state.learned, viewer, name, material)
     http.json_of(200, NamedMaterial { name, material: format.Flat(material) })
   })
 }

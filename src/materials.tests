@@ -1,5 +1,6 @@
+import tasks
 import server/scenarios
-import ./scenes { sign_up, steel, with_server }
+import ./scenes { sign_up, steel, with_percent, with_server }
 
 test "a shop's materials are saved, listed in pages and deleted" with scenarios {
   with_server(() => {
@@ -38,5 +39,34 @@ test "a material with impossible bounds or a long name is refused" with scenario
     expect ann.put("/materials/S235", steel.replace("1.5", "0.99")).status() == 400
     expect ann.put("/materials/{"x".repeat(65)}", steel).status() == 400
     expect ann.get("/materials").int_at("items.size") == 0
+  })
+}
+
+test "a percentage that's left out is kept, or is 0 for a new material" with scenarios {
+  with_server(() => {
+    (ann, bo) = (sign_up("ann"), sign_up("bo"))
+    expect ann.put("/materials/S235", steel).json_at("radius_percent") == "0.0"
+    expect ann.put("/materials/S235", with_percent(steel, "16")).json_at("radius_percent") == "16.0"
+    expect ann.put("/materials/S235", steel).json_at("radius_percent") == "16.0"
+    for percent in ["50.1", "-1", "16.25", "null"] {
+      expect ann.put("/materials/S235", with_percent(steel, percent)).status() == 400
+    }
+
+    expect ann.get("/materials").json_at("items.0.radius_percent") == "16.0"
+    expect ann.put("/materials/S355", steel).json_at("radius_percent") == "0.0"
+    expect bo.put("/materials/S235", steel).json_at("radius_percent") == "0.0"
+
+    expect ann.put("/materials/S235", with_percent(steel, "50")).json_at("radius_percent") == "50.0"
+    expect ann.delete("/materials/S235").status() == 204
+    expect ann.put("/materials/S235", steel).json_at("radius_percent") == "0.0"
+  })
+}
+
+test "a percentage isn't lost to changes that leave it out at the same time" with scenarios {
+  with_server(() => {
+    ann = sign_up("ann")
+    bodies = [steel, with_percent(steel, "16"), steel]
+    _ = simulate(only: [], () => tasks.map(bodies, body => ann.put("/materials/S235", body)))
+    expect ann.get("/materials").json_at("items.0.radius_percent") == "16.0"
   })
 }

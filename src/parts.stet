@@ -4,7 +4,7 @@ import ./units { Angle }
 
 pub data Bend { target: Angle, outcome: Outcome? = none }
 
-// `conditions` has the tolerance and the springback of the moment when the part was sent.
+// `conditions` has the tolerance, inside radius and springback of the moment when it was sent.
 pub data Part { name: Text, material: Text, conditions: Conditions, bends: List<Bend> }
 
 // The part as it was sent, with no outcomes.

@@ -6,6 +6,15 @@ pub const steel = """
   \{"min_springback_deg":1,"initial_springback_deg":1.5,"max_springback_deg":3,"max_step_deg":0.5}
   """
 
+// README.md's S235, with no percentage.
+pub const s235 = """
+  \{"min_springback_deg":0.5,"initial_springback_deg":1.5,"max_springback_deg":3,"max_step_deg":0.5}
+  """
+
+pub fn with_percent(material: Str, percent: Str) -> Text {
+  material.replace("}", ",\"radius_percent\":{percent}}")
+}
+
 pub fn with_server(scene: fn()) { scenarios.run(main.main, scene) }
 
 pub fn sign_up(name: Str) -> TestClient {

@@ -1,12 +1,17 @@
 // How springback is learned from measured angles, within what a shop allows for the material.
 import json { Json }
-import ./units { Angle, Degrees, Springback }
+import ./units { Angle, Degrees, Percent, Springback }
 
 pub type Step = Degrees where 0 <= it <= 55
 
 // `initial` is used until a setup has been measured. A `max_step` of 0 stops the learning.
-pub data Material { lowest: Springback, initial: Springback, highest: Springback, max_step: Step }
-  where lowest <= initial <= highest, "has to have its initial springback within its bounds"
+pub data Material {
+  lowest: Springback,
+  initial: Springback,
+  highest: Springback,
+  max_step: Step,
+  radius_percent: Percent = 0,
+} where lowest <= initial <= highest, "has to have its initial springback within its bounds"
 
 pub Material is Json {
   lowest as "min_springback_deg"

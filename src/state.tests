@@ -117,6 +117,10 @@ test "a shop has at most 10,000 learned springbacks" {
   set_time_limit(120s)
   expect is_allowed("ann", state => learn_more_setups(edit state, 9_999))
   expect not is_allowed("ann", state => learn_more_setups(edit state, 10_000))
+  expect not is_allowed("ann", state => {
+    learn_more_setups(edit state, 9_999)
+    learn(edit state, Setup { ..v16, inside_radius: 2.56 }, 1.5)
+  })
 }
 
 type Stage = absent | queued | done
@@ -206,6 +210,7 @@ test "solving a part can't change what was sent" {
     Part { ..solved, conditions: Conditions { ..usual, safe_depth: 9 } },
     Part { ..solved, conditions: Conditions { ..usual, tolerance: 1 } },
     Part { ..solved, conditions: Conditions { ..usual, springback: 2 } },
+    Part { ..solved, conditions: Conditions { ..usual, setup: Setup { ..v16, inside_radius: 2 } } },
     Part { ..solved, bends: [solved.bends[0]] },
     Part { ..solved, bends: [solved.bends[0], Bend { target: 90.01, outcome: at_90 }] },
   ] {

@@ -21,6 +21,9 @@ pub type Thickness = Millimetres where 0.01 <= it <= 200
 pub type Radius = Millimetres where 0 <= it <= 1000
 pub type Opening = Millimetres where 1 <= it <= 1000
 
+// The inside radius that a material takes, as a percentage of the V opening.
+pub type Percent = Decimal(1) where 0 <= it <= 50
+
 // The ram moves in hundredths of a millimetre.
 pub type RamTravel = Decimal(2)
 

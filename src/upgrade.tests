@@ -22,7 +22,7 @@ test "old sheets and springbacks are kept, and an old queued job is solved" with
   with_old_data(ann => {
     expect ann.get("/materials").json_at("items")
       == `[{"name":"S235","min_springback_deg":0.50,"initial_springback_deg":1.50,`
-        + `"max_springback_deg":3.00,"max_step_deg":0.50}]`
+        + `"max_springback_deg":3.00,"max_step_deg":0.50,"radius_percent":0.0}]`
     expect ann.get("/materials/S235/springback").json_at("items")
       == `[{"thickness_mm":2.000,"punch_radius_mm":1.000,"inside_radius_mm":1.000,`
         + `"v_opening_mm":16.000,"shoulder_radii_mm":[1.500,1.500],"die_angle_deg":88.00,`

@@ -2,9 +2,12 @@
 import json { Json }
 import ./geometry { Setup }
 import ./parts { Bend, Part }
+import ./radius
 import ./solver { Refusal }
 import ./state { Job, MaterialName }
-import ./units { Angle, Depth, DieAngle, Opening, Radius, Springback, Thickness, Tolerance }
+import ./units {
+  Angle, Depth, DieAngle, Opening, Percent, Radius, Springback, Thickness, Tolerance,
+}
 
 pub type PartName = Text where it.size <= 200
 pub type Targets = List<Angle> where 1 <= it.size <= 50, "must have 1 to 50 angles"
@@ -31,9 +34,10 @@ pub data Die {
   where shoulder_radii_mm.all(radius => radius <= v_opening_mm),
     "can't have a shoulder radius that's larger than its opening"
 
-pub fn NewPart.setup(self) -> Setup {
+// `percent` is that of the part's material.
+pub fn NewPart.setup(self, percent: Percent) -> Setup {
   [left_shoulder, right_shoulder] = @die.shoulder_radii_mm
-  Setup {
+  sent = Setup {
     thickness: @thickness_mm,
     punch_radius: @punch_radius_mm,
     v_opening: @die.v_opening_mm,
@@ -42,6 +46,8 @@ pub fn NewPart.setup(self) -> Setup {
     right_shoulder,
     inside_radius: @punch_radius_mm,
   }
+
+  radius.at_percent(sent, percent)
 }
 
 pub type JobStatus = queued | done
