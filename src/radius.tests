@@ -2,7 +2,8 @@ import tasks
 import server/scenarios { Reply, TestClient, kill, set_disk_fault, start, stored_rows }
 import ./samples { v16 }
 import ./scenes {
-  bracket, log_in, measure, open_shop, s235, sheet_of, submit_job, with_percent, with_server,
+  bracket, job_of, log_in, measure, open_shop, s235, sheet_of, submit_job, with_inside_radius,
+  with_percent, with_server,
 }
 
 test "a radius is a share of the opening with halves going up, or the punch's if that's larger" {
@@ -77,6 +78,42 @@ test "a sheet bends to its material's radius, and each radius learns its own spr
     kill()
     start([])
     expect summary(new_sheet(ann, [part])) == ["2.560", "1.70", "6.26"]
+  })
+}
+
+test "a part may give its own inside radius, if that isn't under its punch's" with scenarios {
+  with_server(() => {
+    (ann, part) = (open_shop("ann"), bracket("90,120,60"))
+    _ = measure(ann, new_sheet(ann, [part]).text_at("id"), "89.37")
+    set_percent("16")
+
+    given = ["2", "1", "12"].map(radius => with_inside_radius(part, radius))
+    sheet = new_sheet(ann, [with_punch(part, "3")] + given)
+    expect summary(sheet, 0) == ["3.000", "1.50", "6.05"]
+    expect summary(sheet, 1) == ["2.000", "1.50", "6.48"]
+    expect summary(sheet, 2) == ["1.000", "1.20", "6.89"]
+    expect sheet.json_at("parts.3.punch_radius_mm") == "1.000"
+    expect sheet.json_at("parts.3.bends.0")
+      == `{"target_deg":90.00,"refused":"pinches","nearest_deg":116.97}`
+
+    for radius in ["0.999", "1000.001", "2.0001", "null"] {
+      expect ann.post("/jobs", job_of([part, with_inside_radius(part, radius)])).status() == 400
+    }
+
+    expect ann.get("/jobs").int_at("items.size") == 2
+  })
+}
+
+test "a radius that a part gives shares its springback with the same one from a percentage"
+    with scenarios {
+  with_server(() => {
+    ann = open_shop("ann")
+    given = new_sheet(ann, [with_inside_radius(bracket("90"), "2.56")])
+    _ = measure(ann, given.text_at("id"), "90.42")
+    set_percent("16")
+    sheet = new_sheet(ann, [bracket("90"), with_inside_radius(bracket("90"), "2.561")])
+    expect summary(sheet, 0) == ["2.560", "1.70", "6.26"]
+    expect summary(sheet, 1) == ["2.561", "1.50", "6.24"]
   })
 }
 

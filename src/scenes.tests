@@ -48,6 +48,10 @@ pub fn bracket(targets: Str) -> Text {
     + "\"targets_deg\":[{targets}]}"
 }
 
+pub fn with_inside_radius(part: Str, radius: Str) -> Text {
+  part.replace(`"die":`, "\"inside_radius_mm\":{radius},\"die\":")
+}
+
 pub fn job_of(parts: [Text]) -> Text { "\{\"parts\":[{parts.join(",")}]}" }
 
 // Returns the job's id.

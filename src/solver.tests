@@ -137,3 +137,8 @@ test "an angle that's offered near the deepest stroke gets a depth" (conditions:
     }
   }
 }
+
+test "a bend gets what a punch of its inside radius would" (conditions: Conditions, target: Angle) {
+  setup = Setup { ..conditions.setup, punch_radius: conditions.setup.inside_radius }
+  expect conditions.solve(target) == Conditions { ..conditions, setup }.solve(target)
+}

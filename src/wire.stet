@@ -21,9 +21,14 @@ pub data NewPart {
   material: MaterialName,
   thickness_mm: Thickness,
   punch_radius_mm: Radius,
+  inside_radius_mm: Radius? = none,
   die: Die,
   targets_deg: Targets,
 }
+  where inside_radius_mm is not some(inside) or inside >= punch_radius_mm,
+    "can't have an inside radius that's smaller than its punch's"
+
+pub NewPart is Json { null_is_none = false }
 
 pub data Die {
   v_opening_mm: Opening,
@@ -34,7 +39,7 @@ pub data Die {
   where shoulder_radii_mm.all(radius => radius <= v_opening_mm),
     "can't have a shoulder radius that's larger than its opening"
 
-// `percent` is that of the part's material.
+// `percent` is its material's, and is used unless the part gives an inside radius.
 pub fn NewPart.setup(self, percent: Percent) -> Setup {
   [left_shoulder, right_shoulder] = @die.shoulder_radii_mm
   sent = Setup {
@@ -44,10 +49,10 @@ pub fn NewPart.setup(self, percent: Percent) -> Setup {
     die_angle: @die.angle_deg,
     left_shoulder,
     right_shoulder,
-    inside_radius: @punch_radius_mm,
+    inside_radius: @inside_radius_mm else @punch_radius_mm,
   }
 
-  radius.at_percent(sent, percent)
+  if @inside_radius_mm is none { radius.at_percent(sent, percent) } else { sent }
 }
 
 pub type JobStatus = queued | done
