@@ -4,8 +4,8 @@ import server/request_search
 import server/scenarios { anonymous }
 import server/two_worlds
 import ./scenes {
-  bracket, create_key, job_of, log_in, measure, sheet_of, sign_up, steel, submit_job, with_key,
-  with_server,
+  ask_radius, bracket, create_key, job_of, log_in, measure, sheet_of, sign_up, steel, submit_job,
+  with_key, with_server,
 }
 
 fn named_part(name: Str) -> Text {
@@ -21,6 +21,7 @@ fn set_up_shop(name: Str) -> Customer {
   (planner, old_key) = (with_key(name, create_key(owner)), create_key(owner))
   job = sheet_of(planner, submit_job(planner, [named_part(name)])).text_at("id")
   _ = measure(planner, job, "91")
+  _ = ask_radius(planner, job, "89.7")
   Customer {
     people: [owner, planner],
     leavers: [

@@ -8,9 +8,12 @@ import ./access { Viewer }
 import ./geometry { Setup }
 import ./keys { keys_allowed }
 import ./paging { Page, Wanted }
+import ./parts { Part }
+import ./radius { Trial }
 import ./solver { Conditions }
+import ./springback { Material }
 import ./state { Learned, State, database }
-import ./units { Angle, DieAngle, Opening, Radius, Springback, Thickness }
+import ./units { Angle, Depth, DieAngle, Opening, Percent, Radius, Springback, Thickness }
 
 // A bend that's more open than this has too little springback for a protractor to tell.
 const most_open_target: Angle = 135
@@ -18,6 +21,7 @@ const most_open_target: Angle = 135
 pub fn add_routes(edit router: http.Router<Text>) {
   router.with(keys_allowed, group => {
     group.write("POST /jobs/:id/measurements", record)
+    group.read("POST /jobs/:id/radius", find_radius)
     group.read("GET /materials/:name/springback", list)
   })
 }
@@ -49,6 +53,34 @@ fn learned_view(setup: Setup, learned: Learned) -> LearnedView {
   }
 }
 
+// `known` is today's springback for the part's setup, and `predicted` is the angle that it gives.
+data MeasuredBend { part: Part, material: Material, depth: Depth, known: Learned, predicted: Angle }
+
+// Finds the bend that was measured, and refuses one that nothing can be learned from.
+fn measured_bend(state: State, viewer: Viewer, id: Str, sent: Measurement) -> MeasuredBend {
+  part = error.found(viewer.part(state, id, sent.part))
+  bend = error.found(part.bends.get(sent.bend))
+  some(:solved(depth, _)) =
+    bend.outcome else fail error.conflict("That bend hasn't been given a depth.", code: "no_depth")
+  material = viewer.material(state, part.material)
+    else fail error.conflict("That part's material has been deleted.", code: "unknown_material")
+
+  // The sheet's own prediction may be out of date, and would correct the same miss again for each
+  // piece that's measured.
+  known = viewer.learned(state, part.material, part.conditions.setup)
+    else Learned { springback: material.initial, measurements: 0 }
+  predicted = Conditions { ..part.conditions, springback: known.springback }.predicted(depth)
+  if predicted == 180 {
+    fail error.conflict("That bend leaves the sheet flat, with no springback.", code: "not_bent")
+  }
+
+  if bend.target > most_open_target {
+    fail error.conflict("That bend is too slight to show its springback.", code: "too_slight")
+  }
+
+  MeasuredBend { part, material, depth, known, predicted }
+}
+
 fn record(caller: SignedIn<Text>, request: Request, id: Str, sent: Measurement) -> Response {
   database.write(request, caller, (state, tx) => {
     // Measuring changes nothing, unless the bend's target on its sheet is 135° or sharper.
@@ -57,33 +89,13 @@ fn record(caller: SignedIn<Text>, request: Request, id: Str, sent: Measurement) 
         and target <= 135
 
     viewer = access.writer_for(tx)
-    part = error.found(viewer.part(state, id, sent.part))
-    bend = error.found(part.bends.get(sent.bend))
-    some(:solved(depth, _)) = bend.outcome
-      else fail error.conflict("That bend hasn't been given a depth.", code: "no_depth")
-    material = viewer.material(state, part.material)
-      else fail error.conflict("That part's material has been deleted.", code: "unknown_material")
-
-    // The sheet's own prediction may be out of date, and would correct the same miss again for
-    // each piece that's measured.
-    setup = part.conditions.setup
-    known = viewer.learned(state, part.material, setup)
-      else Learned { springback: material.initial, measurements: 0 }
-    predicted = Conditions { ..part.conditions, springback: known.springback }.predicted(depth)
-    if predicted == 180 {
-      fail error.conflict("That bend leaves the sheet flat, with no springback.", code: "not_bent")
-    }
-
-    if bend.target > most_open_target {
-      fail error.conflict("That bend is too slight to show its springback.", code: "too_slight")
-    }
-
+    MeasuredBend { part, material, known, predicted, .. } = measured_bend(state, viewer, id, sent)
     learned = Learned {
       springback: material.learn(known.springback, predicted, sent.angle_deg),
       measurements: known.measurements + 1,
     }
 
-    key = viewer.learned_key(part.material, setup)
+    key = viewer.learned_key(part.material, part.conditions.setup)
     state.learned.put(key, Private(tx.user_id, learned))
     http.json_of(200, learned_view(key.2, learned))
   })
@@ -92,6 +104,29 @@ fn record(caller: SignedIn<Text>, request: Request, id: Str, sent: Measurement) 
 spec fn target_of(state: State, viewer: Viewer, job: Str, part: Size, bend: Size) -> Angle? {
   stored = try state.parts.row((viewer.shop_id(), job, part))
   (try viewer.peek(stored)).bends.get(bend)?.target
+}
+
+data FitView is Json { radius_percent: Percent, inside_radius_mm: Radius, predicted_deg: Angle }
+
+fn find_radius(caller: SignedIn<Text>, request: Request, id: Str, sent: Measurement) -> FitView {
+  database.read(request, state => {
+    bend = measured_bend(state, access.viewer_for(caller), id, sent)
+
+    // What was learned at the sheet's radius may have absorbed some of that radius's error.
+    conditions = Conditions { ..bend.part.conditions, springback: bend.material.initial }
+    match Trial { conditions, depth: bend.depth, measured: sent.angle_deg }.find_percent() {
+      :found(fit) => FitView {
+        radius_percent: fit.percent,
+        inside_radius_mm: fit.inside_radius,
+        predicted_deg: fit.predicted,
+      }
+      :no_fit => fail error.conflict("No percentage gives that angle.", code: "no_fit")
+      :punch_decides => fail error.conflict(
+        "That sheet wrapped the punch, so try a sharper punch or a wider V.",
+        code: "punch_decides",
+      )
+    }
+  })
 }
 
 fn list(caller: SignedIn<Text>, request: Request, name: Str, wanted: Wanted) -> Page<LearnedView> {

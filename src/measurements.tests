@@ -1,6 +1,8 @@
 import tasks
 import server/scenarios { Reply, TestClient, kill, start }
-import ./scenes { bracket, log_in, measure, open_shop, sheet_of, steel, submit_job, with_server }
+import ./scenes {
+  bracket, expect_conflict, log_in, measure, open_shop, sheet_of, steel, submit_job, with_server,
+}
 
 // Returns the id of a job that's done, and whose first bend is predicted at 99.97°.
 fn solved_job(shop: TestClient) -> Text {
@@ -115,10 +117,6 @@ test "measuring a crease doesn't spoil right angles" with scenarios {
     expect new_sheet(ann, part).json_at("parts.0.bends.0")
       == `{"target_deg":90.00,"depth_mm":6.92,"predicted_deg":89.97}`
   })
-}
-
-fn expect_conflict(reply: Reply, code: Str) {
-  expect (reply.status(), reply.text_at("error")) == (409, code)
 }
 
 test "only a target of 135° or sharper teaches, and other refusals come first" with scenarios {

@@ -1,6 +1,7 @@
-// The inside radius that a sheet takes in a V.
+// The inside radius that a sheet takes in a V, and how a trial bend shows a material's percentage.
 import ./geometry { Setup }
-import ./units { Percent, Radius }
+import ./solver { Conditions }
+import ./units { Angle, Degrees, Depth, Percent, Radius }
 
 // The same sheet and tooling, with the inside radius of a material that has this percentage.
 pub fn at_percent(setup: Setup, percent: Percent) -> Setup {
@@ -17,3 +18,41 @@ pub spec fn has_radius_for(setup: Setup, percent: Percent) -> Bool {
   millionths = setup.v_opening.units * percent.units
   setup.inside_radius.units == max((millionths + 500) / 1_000, setup.punch_radius.units)
 }
+
+// A bend that was made at `depth` and then measured. Its conditions' inside radius is ignored.
+pub data Trial { conditions: Conditions, depth: Depth, measured: Angle }
+
+// What a percentage predicts for a trial bend.
+pub data Fit { percent: Percent, inside_radius: Radius, predicted: Angle }
+
+// - `no_fit`: no percentage predicts the measured angle within the tolerance.
+// - `punch_decides`: the sheet wrapped the punch, which says nothing of its material.
+pub type Finding = found(Fit) | no_fit | punch_decides
+
+pub fn Trial.find_percent(self) -> Finding {
+  best = @best_fit() else return :no_fit
+  if @miss(best) > @conditions.tolerance { return :no_fit }
+  if best.inside_radius == @conditions.setup.punch_radius { return :punch_decides }
+  :found(best)
+}
+
+// The smallest percentage wins a tie.
+fn Trial.best_fit(self) -> Fit? {
+  var best: Fit? = none
+  for tenths in 0..501 {
+    fit = @fit_at(Percent.units(tenths)) else continue
+    if best is not some(leader) or @miss(fit) < @miss(leader) { best = fit }
+  }
+
+  best
+}
+
+// Returns none if the sheet would have bottomed out or pinched before the trial's depth.
+fn Trial.fit_at(self, percent: Percent) -> Fit? {
+  setup = at_percent(@conditions.setup, percent)
+  if setup.deepest_stroke(@depth).depth < @depth { return none }
+  predicted = Conditions { ..@conditions, setup }.predicted(@depth)
+  Fit { percent, inside_radius: setup.inside_radius, predicted }
+}
+
+fn Trial.miss(self, fit: Fit) -> Degrees { (fit.predicted - @measured).abs() }

@@ -1,10 +1,11 @@
 import tasks
-import server/scenarios { Reply, TestClient, kill, set_disk_fault, start, stored_rows }
-import ./samples { v16 }
+import server/scenarios { Reply, TestClient, anonymous, kill, set_disk_fault, start, stored_rows }
+import ./samples { usual, v16 }
 import ./scenes {
-  bracket, job_of, log_in, measure, open_shop, s235, sheet_of, submit_job, with_inside_radius,
-  with_percent, with_server,
+  ask_radius, bracket, expect_conflict, job_of, log_in, measure, open_shop, s235, sheet_of,
+  submit_job, with_inside_radius, with_percent, with_server,
 }
+import ./units { RamTravel }
 
 test "a radius is a share of the opening with halves going up, or the punch's if that's larger" {
   expect at_percent(v16, 16).inside_radius == 2.56
@@ -154,4 +155,110 @@ test "radii that are measured at once are kept apart, and bounds and deleting co
     expect owner.delete("/materials/S235").status() == 204
     expect stored_rows("learned").is_empty()
   })
+}
+
+const at_117 = `{"radius_percent":14.4,"inside_radius_mm":2.304,"predicted_deg":117.00}`
+
+test "a trial bend shows the percentage, whatever has been learned, and changes nothing"
+    with scenarios {
+  with_server(() => {
+    (ann, owner) = (open_shop("ann"), log_in("ann"))
+    a = new_sheet(ann, [bracket("90,120,60")]).text_at("id")
+    _ = measure(ann, a, "89.37")
+    set_percent("16")
+    _ = measure(ann, new_sheet(ann, [bracket("90")]).text_at("id"), "90.42")
+    saved = stored_rows().map(row => (row.table, row.key, row.value))
+
+    for shop in [ann, owner] {
+      found = ask_radius(shop, a, "117", bend: 1)
+      expect (found.status(), found.body) == (200, at_117)
+    }
+
+    expect ask_radius(ann, a, "116.5", bend: 1).body
+      == `{"radius_percent":15.6,"inside_radius_mm":2.496,"predicted_deg":116.49}`
+    expect_conflict(ask_radius(ann, a, "120.06", bend: 1), "punch_decides")
+    expect_conflict(ask_radius(ann, a, "120.56", bend: 1), "punch_decides")
+    expect_conflict(ask_radius(ann, a, "120.57", bend: 1), "no_fit")
+
+    // A radius that gives this angle would have bottomed out first.
+    expect_conflict(ask_radius(ann, a, "82"), "no_fit")
+    expect stored_rows().map(row => (row.table, row.key, row.value)) == saved
+  })
+}
+
+test "a trial is judged by its sheet's tolerance and today's initial springback" with scenarios {
+  with_server(() => {
+    (ann, owner) = (open_shop("ann"), log_in("ann"))
+    job = new_sheet(ann, [bracket("120")]).text_at("id")
+    expect owner.put("/shop", `{"tolerance_deg":0.01}`).status() == 200
+    expect_conflict(ask_radius(ann, job, "120.56"), "punch_decides")
+
+    // With a springback of 3°, 14.4% leaves 63° × 91.5 / 93 of bend.
+    expect owner.put("/materials/S235", s235.replace("1.5", "3")).status() == 200
+    expect ask_radius(ann, job, "118.02").json_at("radius_percent") == "14.4"
+  })
+}
+
+test "a trial ignores the radius that its part gave" with scenarios {
+  with_server(() => {
+    ann = open_shop("ann")
+    sheet = new_sheet(ann, [with_inside_radius(bracket("115.1"), "3")])
+    expect sheet.json_at("parts.0.bends.0.depth_mm") == "4.36"
+    expect ask_radius(ann, sheet.text_at("id"), "117").body == at_117
+  })
+}
+
+// Sends this body as a measurement and as a trial, and expects the same refusal of both.
+fn expect_refused_alike(shop: TestClient, job: Str, body: Str, status: Int) {
+  trial = shop.post("/jobs/{job}/radius", body)
+  measured = shop.post("/jobs/{job}/measurements", body)
+  expect (trial.status(), measured.status()) == (status, status) and trial.body == measured.body
+}
+
+test "a trial is refused wherever a measurement would be" with scenarios {
+  with_server(() => {
+    (ann, bo) = (open_shop("ann"), open_shop("bo"))
+    job = new_sheet(ann, [bracket("90,120,60,150,180")]).text_at("id")
+    for (bend, code) in [(2, "no_depth"), (3, "too_slight"), (4, "not_bent")] {
+      expect_conflict(ask_radius(ann, job, "117", bend), code)
+      expect_refused_alike(ann, job, "\{\"part\":0,\"bend\":{bend},\"angle_deg\":117}", 409)
+    }
+
+    body = `{"part":0,"bend":1,"angle_deg":117}`
+    expect_refused_alike(bo, job, body, 404)
+    expect_refused_alike(anonymous(), job, body, 401)
+    expect_refused_alike(ann, job, body.replace(":0", ":1"), 404)
+    expect_refused_alike(ann, job, body.replace(":1,", ":5,"), 404)
+    expect_refused_alike(ann, job, body.replace("117", "117.001"), 400)
+    expect log_in("ann").delete("/materials/S235").status() == 204
+    expect_refused_alike(ann, job, body, 409)
+  })
+}
+
+test "the smallest percentage wins a tie" {
+  // At this depth, 14.4% gives 117.00° and 14.5% gives 116.96°.
+  trial = Trial { conditions: usual, depth: 4.36, measured: 116.98 }
+  expect trial.fit_at(14.5)?.predicted == 116.96
+  expect trial.find_percent() == :found(Fit { percent: 14.4, inside_radius: 2.304, predicted: 117 })
+}
+
+test "a sheet that was bent at some percentage is explained by it, or by a smaller one" (
+  conditions: Conditions,
+  percent: Percent,
+  share: u8,
+) {
+  // The first has a sharp punch, so that the percentage decides.
+  punch_radius: Radius = each(0, conditions.setup.punch_radius)
+  setup = at_percent(Setup { ..conditions.setup, punch_radius }, percent)
+  depth = RamTravel.units(setup.deepest_stroke(1000).depth.units * Int(share) / 255)
+  measured = Conditions { ..conditions, setup }.predicted(depth)
+  sent = Conditions { ..conditions, setup: Setup { ..conditions.setup, punch_radius } }
+  match Trial { conditions: sent, depth, measured }.find_percent() {
+    :found(fit) => expect fit.predicted == measured and fit.percent <= percent
+    :punch_decides => {
+      wrapped = Conditions { ..conditions, setup: Setup { ..setup, inside_radius: punch_radius } }
+      expect wrapped.predicted(depth) == measured
+    }
+    :no_fit => panic("its own percentage fits")
+  }
 }

@@ -69,5 +69,18 @@ pub fn sheet_of(shop: TestClient, job: Str) -> Reply {
 
 // Reports the angle of a bend on a job's first part.
 pub fn measure(shop: TestClient, job: Str, angle: Str, bend: Size = 0) -> Reply {
-  shop.post("/jobs/{job}/measurements", "\{\"part\":0,\"bend\":{bend},\"angle_deg\":{angle}}")
+  shop.post("/jobs/{job}/measurements", measurement(angle, bend))
+}
+
+// Asks which percentage explains that angle.
+pub fn ask_radius(shop: TestClient, job: Str, angle: Str, bend: Size = 0) -> Reply {
+  shop.post("/jobs/{job}/radius", measurement(angle, bend))
+}
+
+fn measurement(angle: Str, bend: Size) -> Text {
+  "\{\"part\":0,\"bend\":{bend},\"angle_deg\":{angle}}"
+}
+
+pub fn expect_conflict(reply: Reply, code: Str) {
+  expect (reply.status(), reply.text_at("error")) == (409, code)
 }

@@ -3,7 +3,7 @@
 // then sent a second bracket, and the server was killed before it had solved that.
 import server/scenarios { TestClient, as_user, kill, start, write_file }
 import ./main
-import ./scenes { measure, sheet_of }
+import ./scenes { ask_radius, measure, sheet_of }
 
 const old_files: [(Str, [u8])] = embed "../test/before_radius/"
 const planner_key = "key_7879a29bff5d66f278b4b967fe4f6c00"
@@ -38,6 +38,7 @@ test "old sheets and springbacks are kept, and an old queued job is solved" with
 
     expect sheet_of(ann, queued_job).json_at("parts.0.bends.0.depth_mm") == "6.89"
 
+    expect ask_radius(ann, measured_job, "117", bend: 1).json_at("radius_percent") == "14.4"
     again = measure(ann, measured_job, "89.37")
     expect (again.json_at("springback_deg"), again.int_at("measurements")) == ("1.05", 2)
 
