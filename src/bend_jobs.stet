@@ -4,11 +4,13 @@ import server/http { Accepted, Reply, Request, Response, SignedIn }
 import server/private_rows { Private }
 import server/verbs { Verbs }
 import ./access { Viewer }
+import ./geometry { Setup }
 import ./keys { keys_allowed }
 import ./paging { Page, Wanted }
 import ./parts { Bend, Part }
+import ./radius
 import ./solver { Conditions }
-import ./state { Job, PartTable, State, database }
+import ./state { Job, LearnedTable, PartTable, State, database }
 import ./wire { JobView, NewJob, NewPart }
 import ./workers
 
@@ -81,6 +83,18 @@ fn new_part(state: State, viewer: Viewer, sent: NewPart) -> Part? {
     }
   }
 
+  claim if result is some(part) and viewer.material(state, part.material) is some(material) {
+    made = part.conditions.setup
+    match sent.inside_radius_mm {
+      some(given) => made.inside_radius == given
+      none if material.radius_percent == 0 => made.inside_radius == sent.punch_radius_mm
+      none => radius.has_radius_for(made, material.radius_percent)
+    }
+  }
+
+  // No depth is worked out for a curve that the punch wouldn't fit inside.
+  claim if result is some(part) { part.conditions.setup.inside_radius >= sent.punch_radius_mm }
+
   material = try viewer.material(state, sent.material)
   setup = sent.setup(material.radius_percent)
   conditions = Conditions {
@@ -92,6 +106,22 @@ fn new_part(state: State, viewer: Viewer, sent: NewPart) -> Part? {
 
   bends = sent.targets_deg.map(target => Bend { target })
   Part { name: sent.name, material: sent.material, conditions, bends }
+}
+
+// A part, and so each of its depths, is the same whatever has been learned at other inside radii.
+pub proof fn other_radii_change_no_part(
+  state: State,
+  learned: LearnedTable,
+  viewer: Viewer,
+  sent: NewPart,
+) {
+  claim if new_part(state, viewer, sent) is some(part) and every key: (Text, Text, Setup) {
+    if key.2.inside_radius == part.conditions.setup.inside_radius {
+      learned.row(key) == state.learned.row(key)
+    }
+  } {
+    new_part(State { ..state, learned }, viewer, sent) == part
+  }
 }
 
 spec fn is_as_sent(part: Part, sent: NewPart) -> Bool {

@@ -88,6 +88,13 @@ fn record(caller: SignedIn<Text>, request: Request, id: Str, sent: Measurement) 
       or target_of(old state, access.writer_for(old tx), id, sent.part, sent.bend) is some(target)
         and target <= 135
 
+    // It changes only springbacks, and only at its own sheet's inside radius.
+    claim identical(state, State { ..old state, learned: state.learned })
+    claim every other: (Text, Text, Setup) {
+      state.learned.row(other) == (old state).learned.row(other)
+        or radius_of(old state, access.writer_for(old tx), id, sent.part) == other.2.inside_radius
+    }
+
     viewer = access.writer_for(tx)
     MeasuredBend { part, material, known, predicted, .. } = measured_bend(state, viewer, id, sent)
     learned = Learned {
@@ -104,6 +111,11 @@ fn record(caller: SignedIn<Text>, request: Request, id: Str, sent: Measurement) 
 spec fn target_of(state: State, viewer: Viewer, job: Str, part: Size, bend: Size) -> Angle? {
   stored = try state.parts.row((viewer.shop_id(), job, part))
   (try viewer.peek(stored)).bends.get(bend)?.target
+}
+
+spec fn radius_of(state: State, viewer: Viewer, job: Str, part: Size) -> Radius? {
+  stored = try state.parts.row((viewer.shop_id(), job, part))
+  (try viewer.peek(stored)).conditions.setup.inside_radius
 }
 
 data FitView is Json { radius_percent: Percent, inside_radius_mm: Radius, predicted_deg: Angle }

@@ -30,16 +30,59 @@ pub data Fit { percent: Percent, inside_radius: Radius, predicted: Angle }
 pub type Finding = found(Fit) | no_fit | punch_decides
 
 pub fn Trial.find_percent(self) -> Finding {
+  claim if result is :found(fit) {
+    @is_best(fit)
+      and @miss(fit) <= @conditions.tolerance
+      and fit.inside_radius > @conditions.setup.punch_radius
+  }
+
+  claim if result is :punch_decides {
+    any fit: Fit {
+      @is_best(fit)
+        and @miss(fit) <= @conditions.tolerance
+        and fit.inside_radius == @conditions.setup.punch_radius
+    }
+  }
+
+  claim if result is :no_fit {
+    every percent: Percent {
+      if @fit_at(percent) is some(fit) { @miss(fit) > @conditions.tolerance }
+    }
+  }
+
   best = @best_fit() else return :no_fit
   if @miss(best) > @conditions.tolerance { return :no_fit }
   if best.inside_radius == @conditions.setup.punch_radius { return :punch_decides }
   :found(best)
 }
 
-// The smallest percentage wins a tie.
+// Whether no percentage comes nearer to the measured angle, and no smaller one comes as near.
+spec fn Trial.is_best(self, fit: Fit) -> Bool { @leads(fit, 501) }
+
+// The same, among the first `tried` percentages.
+spec fn Trial.leads(self, fit: Fit, tried: Int) -> Bool {
+  @fit_at(fit.percent) == fit and every percent: Percent {
+    if percent.units < tried and @fit_at(percent) is some(other) {
+      if percent < fit.percent { @miss(fit) < @miss(other) } else { @miss(fit) <= @miss(other) }
+    }
+  }
+}
+
 fn Trial.best_fit(self) -> Fit? {
+  claim match result {
+    some(fit) => @is_best(fit)
+    none => every percent: Percent { @fit_at(percent) is none }
+  }
+
   var best: Fit? = none
   for tenths in 0..501 {
+    invariant match best {
+      some(leader) => leader.percent.units < tenths and @leads(leader, tenths)
+      none => every percent: Percent {
+        if percent.units < tenths { @fit_at(percent) is none }
+      }
+    }
+
     fit = @fit_at(Percent.units(tenths)) else continue
     if best is not some(leader) or @miss(fit) < @miss(leader) { best = fit }
   }
@@ -49,6 +92,14 @@ fn Trial.best_fit(self) -> Fit? {
 
 // Returns none if the sheet would have bottomed out or pinched before the trial's depth.
 fn Trial.fit_at(self, percent: Percent) -> Fit? {
+  spec bent = at_percent(@conditions.setup, percent)
+
+  claim (result is none) == (bent.deepest_stroke(@depth).limit is :bottoms_out | :pinches)
+  claim if result is some(fit) {
+    (fit.percent, fit.inside_radius) == (percent, bent.inside_radius)
+      and fit.predicted == Conditions { ..@conditions, setup: bent }.predicted(@depth)
+  }
+
   setup = at_percent(@conditions.setup, percent)
   if setup.deepest_stroke(@depth).depth < @depth { return none }
   predicted = Conditions { ..@conditions, setup }.predicted(@depth)
