@@ -2,7 +2,9 @@
 // less its padding. Its shop put S235, sent a bracket, and reported 89.37° for its right angle. It
 // then sent a second bracket, and the server was killed before it had solved that.
 import server/scenarios { TestClient, as_user, kill, start, write_file }
+import ./geometry { Setup, SetupV1 }
 import ./main
+import ./samples { v16 }
 import ./scenes { ask_radius, measure, sheet_of }
 
 const old_files: [(Str, [u8])] = embed "../test/before_radius/"
@@ -46,4 +48,18 @@ test "old sheets and springbacks are kept, and an old queued job is solved" with
     start([])
     expect ann.get("/materials/S235/springback").json_at("items") == "[{again.body}]"
   })
+}
+
+// The old bracket's shoulders are alike, so it wouldn't show if they were swapped.
+test "an old setup keeps each of its sizes" {
+  was = SetupV1 {
+    thickness: 2,
+    punch_radius: 1,
+    v_opening: 16,
+    die_angle: 88,
+    left_shoulder: 0.5,
+    right_shoulder: 3,
+  }
+
+  expect was.wrapping_its_punch() == Setup { ..v16, left_shoulder: 0.5, right_shoulder: 3 }
 }

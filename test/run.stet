@@ -13,6 +13,7 @@ data Bend is Json { depth_mm: F64? }
 data Part is Json { bends: List<Bend> }
 data Job is Json { id: Text, status: Text, parts: List<Part> = [] }
 data Jobs is Json { items: List<Job> }
+data Fit is Json { predicted_deg: F64 }
 
 const most_parts = 1_000
 const most_bends = 50
@@ -126,6 +127,10 @@ fn check_one_backlog() {
     depths = sheet_of(busy, id).parts.sum(part => part.bends.count(it => it.depth_mm is not none))
     if depths != most_parts * most_bends { panic("a sheet lacks some depths") }
   }
+
+  trial = json.object().put("part", most_parts - 1).put("bend", 20).put("angle_deg", 117)
+  fit = busy.post_json<Fit>("/jobs/{backlog[0]}/radius", trial.finish())
+  if (fit.predicted_deg - 117.0).abs() > 0.05 { panic("a trial on the largest job didn't fit") }
 
   _ = busy.request("/jobs/{backlog[0]}", web.Request { method: "DELETE" })
 
