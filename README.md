@@ -2,7 +2,7 @@
 
 An HTTP service for sheet-metal shops. Planning software sends it parts, and gets back a setup sheet
 with the press brake's ram depth for each bend. Operators report the angles that they measure, and
-the service learns the springback of each material, thickness and tooling.
+the service learns the springback of each material, thickness, tooling and inside radius.
 
 ## Running it
 
@@ -12,6 +12,10 @@ the service learns the springback of each material, thickness and tooling.
 It listens on `HOST` and `PORT` (127.0.0.1:8080), and keeps its data in the folder `DATA` (data/).
 If it's called by a domain name, list that in `HOSTS`. All sheets are also kept in memory, so allow
 about 250 MB for each shop that fills its quota with the largest jobs.
+
+Data from before sheets had an inside radius is upgraded as the server starts. Its materials get 0%,
+and its sheets and springbacks their punch's radius. **Copy `DATA` first, with the server stopped,**
+since the older build can't open it afterwards.
 
 **Set `JOIN_CODE` on any server that strangers can reach.** Without it anyone can sign up, and fill
 the memory. With it, `POST /join` needs the same text in `join_code`, beside the name and password,
@@ -27,7 +31,7 @@ Sign up a shop, describe a material, and make a key for the planning software:
 
     OWNER=$(curl -s 127.0.0.1:8080/join --json '{"name": "acme", "password": "a long password"}' | field token)
     api $OWNER PUT /materials/S235 --json '{"min_springback_deg": 0.5, "initial_springback_deg": 1.5,
-      "max_springback_deg": 3, "max_step_deg": 0.5}'
+      "max_springback_deg": 3, "max_step_deg": 0.5, "radius_percent": 16}'
     KEY=$(api $OWNER POST /keys --json '{"label": "planner", "password": "a long password"}' | field key)
 
 Send a job, read its sheet once its `status` has gone from `queued` to `done`, and report an angle:
@@ -38,21 +42,61 @@ Send a job, read its sheet once its `status` has gone from `queued` to `done`, a
     api $KEY GET /jobs/$JOB
     api $KEY POST /jobs/$JOB/measurements --json '{"part": 0, "bend": 0, "angle_deg": 90.4}'
 
-The sheet repeats each part with the springback and tolerance that were used, and these `bends`:
+The sheet repeats each part with the inside radius (2.56 mm here), springback and tolerance that were
+used, and these `bends`:
 
-    {"target_deg":90.00,"depth_mm":6.92,"predicted_deg":89.97}
-    {"target_deg":60.00,"refused":"bottoms_out","nearest_deg":89.57}
+    {"target_deg":90.00,"depth_mm":6.24,"predicted_deg":90.02}
+    {"target_deg":60.00,"refused":"bottoms_out","nearest_deg":89.64}
 
 | `refused` | Why |
 |-|-|
 | `past_safe_depth` | The bend needs more than the die's safe depth |
 | `bottoms_out` | The sheet would meet the face of the V first |
-| `pinches` | The punch and the sheet are too wide to go that far between the shoulders |
+| `pinches` | At its inside radius, the sheet is too wide to go that far between the shoulders |
 | `between_steps` | No whole hundredth of a millimetre is within the shop's tolerance |
 
 Only a bend whose target is 135° or sharper teaches. A more open one has too little springback to
 measure, so reporting it gets 409 `too_slight` and changes nothing, whatever the angle was. It still
 gets its depth from what sharper bends have taught.
+
+## The inside radius
+
+In a wide V, a sheet doesn't wrap a sharp punch. It takes its own radius, which in mild steel is about
+16% of the opening. That's a material's `radius_percent`, from 0 to 50 in tenths. If it's left out, the
+material keeps the one that it has, and a new material gets 0.
+
+A part's inside radius is that share of its V opening, or its punch's radius if that's larger. A part
+may instead give `inside_radius_mm`, which can't be under its punch's. It gets the depths and refusals
+that a punch of that radius would. Each radius learns its own springback, so changing the percentage
+forgets nothing, and changing it back restores the depths.
+
+**The model has two limits.** One radius serves all of a part's angles, and the machine's flex is left
+to springback.
+
+To find a material's percentage, make one trial bend with a sharp punch. A target of about 120° leaves
+room, since a right angle may bottom out while the percentage is too low.
+
+    TRIAL=$(api $KEY POST /jobs --json '{"parts": [{"material": "S235",
+      "thickness_mm": 2, "punch_radius_mm": 1, "targets_deg": [120],
+      "die": {"v_opening_mm": 16, "shoulder_radii_mm": [1.5, 1.5], "safe_depth_mm": 8}}]}' | field id)
+    api $KEY GET /jobs/$TRIAL
+
+Bend a piece to the sheet's depth, which is 4.12 mm here, and ask what explains the angle that it took:
+
+    api $KEY POST /jobs/$TRIAL/radius --json '{"part": 0, "bend": 0, "angle_deg": 120.6}'
+
+That gets `{"radius_percent":14.2,"inside_radius_mm":2.272,"predicted_deg":120.59}`. Asking changes
+nothing, so put the material again with that percentage, which then serves all of the shop's dies.
+
+The answer is the percentage whose predicted angle is nearest, or the smallest of those that tie. It
+leaves out any at which the sheet would have bottomed out or pinched, and ignores a radius that the
+part gave. It assumes the material's initial springback, so an error in that shifts the percentage. A
+trial is refused wherever a measurement would be, apart from the quota, and in two more cases:
+
+| 409 | Why |
+|-|-|
+| `no_fit` | Even the nearest percentage misses by more than the sheet's tolerance |
+| `punch_decides` | The nearest has just the punch's radius. Try a sharper punch or a wider V |
 
 ## Routes
 
@@ -63,9 +107,10 @@ gets its depth from what sharper bends have taught.
 | `POST /keys`, `GET /keys`, `DELETE /keys/:id` | | Its API keys |
 | `GET /shop`, `PUT /shop` | To read | Its tolerance, as `{"tolerance_deg": 0.5}`, which is the default |
 | `GET /materials`, `PUT` and `DELETE /materials/:name` | To read | Its materials |
-| `GET /materials/:name/springback` | Yes | What has been learned for each thickness and tooling |
+| `GET /materials/:name/springback` | Yes | What has been learned for each thickness, tooling and inside radius |
 | `POST /jobs`, `GET /jobs`, `GET` and `DELETE /jobs/:id` | Yes | Jobs, of up to 1,000 parts with 50 bends each |
 | `POST /jobs/:id/measurements` | Yes | One measured angle. `part` and `bend` count from 0 |
+| `POST /jobs/:id/radius` | Yes | The percentage that explains one measured angle. It changes nothing |
 | `GET /healthz` | | Whether the server is ready |
 
 Lists of jobs, materials and springbacks take `limit`, and `from` with the `next` of the page before.
@@ -82,8 +127,9 @@ Changing the password ends all of the shop's sessions and keys, and answers with
 ## What's proved, and what isn't
 
 **Proved of the solver and of learning,** for every input that gets an answer:
-- A depth is never past the safe depth, and is within a hundredth of a millimetre of where the
-  predicted angle passes the target, so it's never a clipped one.
+- A depth is never past the safe depth, or past where the geometry says that the sheet bottoms out or
+  pinches. It's within a hundredth of a millimetre of where the predicted angle passes the target, so
+  it's never a clipped one.
 - Its predicted angle is the one for that depth, and is within the tolerance. The solver checks
   that on every call.
 - A bend is refused as too sharp exactly when the deepest stroke falls short. It's then given that
@@ -97,6 +143,12 @@ Changing the password ends all of the shop's sessions and keys, and answers with
   never moves it against the measurement. Nothing is learned from a bend that's predicted to stay flat.
 - Measuring a bend whose target is more open than 135° changes none of the saved settings, materials,
   sheets or springbacks.
+- Of those, a measurement changes only springbacks at its own sheet's inside radius. A new part gets
+  the same radius, springback and tolerance, and so the same depths, whatever has been learned at
+  other radii.
+- The percentage that's found for a trial bend is the nearest of all that reach its depth, and the
+  smallest in a tie. It's within the tolerance, and gives a radius larger than the punch's. `no_fit`
+  and `punch_decides` are given only for their own reasons.
 
 **Proved of the saved data,** for every route and background job, including any that's added later:
 - A saved depth or refusal is the solver's answer for that part and target.
@@ -116,8 +168,10 @@ what a change saves, so they don't say that a request is accepted or that a job 
 **Proved on the way in and out:**
 - The part that's built from a request has the tooling, safe depth and targets that were sent. It
   has the tolerance and the learned springback that were found for it, or else the initial one.
-- The sheet that's built from a part shows its safe depth, tolerance and springback, and each bend's
-  own target and outcome. A refused bend has no depth.
+- Its inside radius is the one that it gave, or else the larger of its punch's and its material's share
+  of the V opening. It's never under the punch's, and with 0% and none given, it's the punch's.
+- The sheet that's built from a part shows its punch radius, inside radius, safe depth, tolerance and
+  springback, and each bend's own target and outcome. A refused bend has no depth.
 - A stored row can be opened only for the shop that's signed in, or that a change or a job is for.
   That doesn't cover what rows are filed under: job ids, materials' names and measured tooling.
 - Only `POST /join` signs a shop up with a password, and only once the join code's check has passed.
@@ -127,13 +181,18 @@ what a change saves, so they don't say that a request is accepted or that a job 
 
 **Only tested:**
 - The geometry that the proofs take as given: the predicted angle, and where the sheet bottoms out
-  or pinches, against slow models. None of it has been compared with a real press.
+  or pinches, at its inside radius, against slow models. None of it has been compared with a real
+  press.
 - That the depth, or a refusal's nearest angle, is the best of all, against trying every depth, and
   that asking for the nearest angle gets a depth.
 - Finding the right tolerance and springback for a part, and the handlers that join the proved steps
   to a request and its JSON reply, including the word for each refusal.
 - That a measurement of a sharper bend is accepted and applied to its own setup, and that learning
   settles on the true springback.
+- That a trial is refused as a measurement would be, and is judged by its sheet's depth and tolerance
+  and the initial springback. That a percentage that's left out is kept.
+- That data from before sheets had an inside radius opens with nothing lost, and that 0% gives the
+  depths that it gave then.
 - That accepted jobs outlast crashes, disk faults and long waits for the workers, and that many
   large jobs get solved in little memory, as long as their sheets fit.
 - That a small job passes the backlogs of up to 300 shops, in simulation and on the built server.
