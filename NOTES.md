@@ -1,12 +1,16 @@
 # Notes
 
 ## Open questions
-None.
+- May the number on a sheet pass the die's safe depth, if the ram stops short? The offset's ticket says
+  that a depth is the travel plus the offset, but SPEC.md and rule 2 say that no depth passes the safe
+  depth. The rule was kept, so a bend whose travel is safe is still refused if the sum isn't. If the
+  safe depth should limit only the real travel, rules 2 and 12 and SPEC.md need to say so.
 
 ## Rules that must always hold
 1. A depth on my setup sheet gives a predicted angle, after springback, within my tolerance of the
    target.
-2. A depth is a whole number of hundredths of a millimetre, and never past my die's safe depth.
+2. A depth is a whole number of hundredths of a millimetre, and never past my die's safe depth. Nor is
+   the ram's real travel, which is that depth less its sheet's offset.
 3. If my tooling can't reach a target, I'm told the nearest angle that it can reach, and get no depth.
 4. A learned springback stays within the bounds that I set for the material, and one measurement
    moves it by no more than the step that I allow.
@@ -19,20 +23,27 @@ None.
 11. What's measured at one inside radius never changes a depth at another.
 12. At the inside radius that its sheet shows, every depth is within my tolerance and safe depth, and
     stops before the sheet bottoms out or pinches.
-13. With 0% and no radius on the part, every depth and refusal is that of a sheet that wraps the
-    punch, as it was before materials had a percentage.
+13. With 0%, no radius on the part and no offset, every depth and refusal is that of a sheet that wraps
+    the punch, as it was before materials had a percentage.
+14. With an offset of 0, every depth and refusal is what it was before shops had an offset.
+15. Changing the offset never changes a sheet that I already have, or what measuring it teaches.
 
 ## Other rules
 - A part has one thickness, one set of tools and one inside radius. One that needs a tool change is
   sent as two.
 - A percentage of the V opening is rounded to the nearest thousandth of a millimetre, with halves
   going up. A radius that a part gives is used even if the percentage would give a larger one.
-- `radius_percent` and `inside_radius_mm` may be left out, but like other fields can't be null (400).
+- `radius_percent`, `inside_radius_mm` and `ram_offset_mm` may be left out, but like other fields can't
+  be null (400).
 - Each part gives its die's safe depth, and a die is 88° unless it says otherwise.
 - A target past the deepest stroke is refused, however little it misses by. On an 88° die, a
   springback of 2° is enough to refuse a right angle, with 90.06° as the nearest.
-- A job uses the tolerance, the percentage and the springback of the moment when it was sent, and its
-  sheet never changes. To use what has been learned since, send it again.
+- A positive offset shortens the deepest stroke: a bend gets the travel or the refusal that it would
+  with that much less safe depth. A negative one doesn't lengthen it.
+- If the offset is more than the whole safe depth, the punch can't reach the sheet. Every bend is then
+  refused with 180° as the nearest, and a target of 180° gets the safe depth itself.
+- A job uses the tolerance, the offset, the percentage and the springback of the moment when it was
+  sent, and its sheet never changes. To use what has been learned since, send it again.
 - Jobs of up to 20 parts, of up to 200 and of more wait in three separate lines, so a job may pass a
   larger one from its own shop. In each line, it may wait for a job from each other busy shop.
 - A job's bends all appear together, when it's done. A refused bend doesn't affect the others, but a
@@ -42,13 +53,13 @@ None.
 - A number with too many places is refused, and not rounded. Sizes take three, depths and angles
   take two, and a percentage takes one. src/units.stet has their ranges. A shoulder's radius can't be
   larger than the V opening.
-- A measurement is taken to be of a bend made at its sheet's depth. A bend can't be measured
-  (409) if it has no depth, if it's predicted to stay flat at 180°, or if the shop no longer has a
-  material of its name. Those come before `too_slight`, which a slight bend gets even at the quota
-  of springbacks, since it would add none.
+- A measurement or a trial is taken to be of a bend made at its sheet's depth, by a ram with its sheet's
+  offset. A bend can't be measured (409) if it has no depth, if it's predicted to stay flat at 180°, or
+  if the shop no longer has a material of its name. Those come before `too_slight`, which a slight bend
+  gets even at the quota of springbacks, since it would add none.
 - An old sheet teaches whichever material now has its name, even one that was deleted and added again.
 - A measurement moves the springback by half of its miss, which is how far it is from the angle that
-  today's springback predicts at that depth. The step and the bounds then apply.
+  today's springback predicts for that travel. The step and the bounds then apply.
 - Tooling is known by its punch radius, V opening, V angle and shoulder radii, in either order. The
   safe depth isn't part of it.
 - Each inside radius has its own springback, which starts from the initial one. It's the same
