@@ -7,21 +7,21 @@ import ./main
 import ./samples { v16 }
 import ./scenes { ask_radius, measure, sheet_of }
 
-const old_files: [(Str, [u8])] = embed "../test/before_radius/"
-const planner_key = "key_7879a29bff5d66f278b4b967fe4f6c00"
+const before_radius: [(Str, [u8])] = embed "../test/before_radius/"
+const before_radius_key = "key_7879a29bff5d66f278b4b967fe4f6c00"
 const measured_job = "06647b054e71f0b52ebf27cbabc59f1e"
 const queued_job = "06647b054ea8a047c22ca04228231b63"
 
-fn with_old_data(scene: fn(TestClient)) {
+fn with_old_data(files: [(Str, [u8])], key: Str, scene: fn(TestClient)) {
   scenarios.run(main.main, autostart: false, () => {
-    for (name, bytes) in old_files { write_file("data/{name}", bytes) }
+    for (name, bytes) in files { write_file("data/{name}", bytes) }
     start([])
-    scene(as_user("ann").with_header("authorization", "Bearer {planner_key}"))
+    scene(as_user("ann").with_header("authorization", "Bearer {key}"))
   })
 }
 
 test "old sheets and springbacks are kept, and an old queued job is solved" with scenarios {
-  with_old_data(ann => {
+  with_old_data(before_radius, before_radius_key, ann => {
     expect ann.get("/materials").json_at("items")
       == `[{"name":"S235","min_springback_deg":0.50,"initial_springback_deg":1.50,`
         + `"max_springback_deg":3.00,"max_step_deg":0.50,"radius_percent":0.0}]`
@@ -62,4 +62,25 @@ test "an old setup keeps each of its sizes" {
   }
 
   expect was.wrapping_its_punch() == Setup { ..v16, left_shoulder: 0.5, right_shoulder: 3 }
+}
+
+// This is the data of a server that was built before shops had an offset, less its padding. Its
+// shop put S235 at 16% and a tolerance of 0.25, and sent two brackets. The server was killed before
+// it had solved the second.
+const before_offset: [(Str, [u8])] = embed "../test/before_offset/"
+const before_offset_key = "key_092b5d01e4fd2923718672f43ad4a50e"
+const done_bracket = "06647b83c35ac80075e99cb1c5c52c31"
+const queued_bracket = "06647b83c389a86d4f38ff1223d75384"
+
+test "a shop, a sheet and a queued job from before the offset are kept" with scenarios {
+  with_old_data(before_offset, before_offset_key, ann => {
+    expect ann.get("/shop").json_at("tolerance_deg") == "0.25"
+    for job in [done_bracket, queued_bracket] {
+      expect sheet_of(ann, job).json_at("parts.0.bends")
+        == `[{"target_deg":90.00,"depth_mm":6.24,"predicted_deg":90.02},`
+          + `{"target_deg":120.00,"depth_mm":4.11,"predicted_deg":120.06},`
+          + `{"target_deg":178.00,"depth_mm":0.15,"predicted_deg":178.03},`
+          + `{"target_deg":60.00,"refused":"bottoms_out","nearest_deg":89.64}]`
+    }
+  })
 }

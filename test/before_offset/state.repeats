@@ -1,0 +1,1 @@
+­AњЈ„ю»µЩгdх%YПзн$ёот2еІчј	РуЬ­
