@@ -34,7 +34,7 @@
 - A percentage of the V opening is rounded to the nearest thousandth of a millimetre, with halves
   going up. A radius that a part gives is used even if the percentage would give a larger one.
 - `radius_percent`, `inside_radius_mm` and `ram_offset_mm` may be left out, but like other fields can't
-  be null (400).
+  be null (400). Any size, angle or offset may be sent in quotes, and has the same limits.
 - Each part gives its die's safe depth, and a die is 88° unless it says otherwise.
 - A target past the deepest stroke is refused, however little it misses by. On an 88° die, a
   springback of 2° is enough to refuse a right angle, with 90.06° as the nearest.

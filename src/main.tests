@@ -44,7 +44,7 @@ test "nobody else can tell what Ann has done" with scenarios {
   two_worlds.run(with_server, worlds => {
     (ann, bo) = (set_up_shop("ann").people[0], set_up_shop("bo").people[0])
     _ = worlds.secretly(owner: ann, outsiders: [bo, anonymous()], () => {
-      _ = ann.put("/shop", `{"tolerance_deg":0.25}`)
+      _ = ann.put("/shop", `{"tolerance_deg":0.25,"ram_offset_mm":0.1}`)
       job = sheet_of(ann, submit_job(ann, [named_part("ann")])).text_at("id")
       measure(ann, job, "95")
     })

@@ -41,6 +41,11 @@ pub fn open_shop(name: Str) -> TestClient {
   with_key(name, create_key(owner))
 }
 
+// Puts the default tolerance, with this offset.
+pub fn put_offset(owner: TestClient, offset: Str) -> Reply {
+  owner.put("/shop", "\{\"tolerance_deg\":0.5,\"ram_offset_mm\":{offset}}")
+}
+
 // A part of 2 mm S235 on a 16 mm die. `targets` is a list such as "90,135".
 pub fn bracket(targets: Str) -> Text {
   `{"name":"bracket","material":"S235","thickness_mm":2,"punch_radius_mm":1,`

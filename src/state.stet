@@ -6,7 +6,7 @@ import ./access { Viewer }
 import ./geometry { Setup, SetupV1 }
 import ./parts { Part }
 import ./springback { Material }
-import ./units { Springback, Tolerance }
+import ./units { RamOffset, Springback, Tolerance }
 
 const max_materials = 1_000
 const max_parts = 100_000
@@ -15,7 +15,7 @@ const max_learned = 10_000
 // A name has to fit in one segment of a path.
 pub type MaterialName = Text where 1 <= it.size <= 64 and not it.contains("/")
 
-pub data Shop { tolerance: Tolerance = 0.5 }
+pub data Shop { tolerance: Tolerance = 0.5, ram_offset: RamOffset = 0 }
 pub data Job { created_at: Moment, is_solved: Bool = false }
 pub data Learned { springback: Springback, measurements: Int }
 

@@ -30,6 +30,9 @@ pub type RamTravel = Decimal(2)
 // How far the punch has gone since it first touched the sheet.
 pub type Depth = RamTravel where 0 <= it <= 1000
 
+// How far short of its setting the ram stops. It's negative for a ram that goes too far.
+pub type RamOffset = RamTravel where -2 <= it <= 2
+
 // Converts a predicted angle, which the geometry keeps between flat and folded.
 pub fn to_angle(degrees: F64, rounding: Round) -> Angle {
   rounded = Degrees.from_float(degrees, rounding) else panic("a predicted angle is a number")

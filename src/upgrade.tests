@@ -74,7 +74,7 @@ const queued_bracket = "06647b83c389a86d4f38ff1223d75384"
 
 test "a shop, a sheet and a queued job from before the offset are kept" with scenarios {
   with_old_data(before_offset, before_offset_key, ann => {
-    expect ann.get("/shop").json_at("tolerance_deg") == "0.25"
+    expect ann.get("/shop").body == `{"tolerance_deg":0.25,"ram_offset_mm":0.00}`
     for job in [done_bracket, queued_bracket] {
       expect sheet_of(ann, job).json_at("parts.0.bends")
         == `[{"target_deg":90.00,"depth_mm":6.24,"predicted_deg":90.02},`
