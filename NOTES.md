@@ -38,8 +38,9 @@
 - Each part gives its die's safe depth, and a die is 88° unless it says otherwise.
 - A target past the deepest stroke is refused, however little it misses by. On an 88° die, a
   springback of 2° is enough to refuse a right angle, with 90.06° as the nearest.
-- A positive offset shortens the deepest stroke: a bend gets the travel or the refusal that it would
-  with that much less safe depth. A negative one doesn't lengthen it.
+- With a positive offset, a bend whose depth would pass the safe depth gets `past_safe_depth`. A
+  refusal is always that of a die with that much less safe depth, so that its nearest angle can be
+  set. A negative offset changes no refusal.
 - If the offset is more than the whole safe depth, the punch can't reach the sheet. Every bend is then
   refused with 180° as the nearest, and a target of 180° gets the safe depth itself.
 - A job uses the tolerance, the offset, the percentage and the springback of the moment when it was

@@ -96,12 +96,13 @@ fn new_part(state: State, viewer: Viewer, sent: NewPart) -> Part? {
   claim if result is some(part) { part.conditions.setup.inside_radius >= sent.punch_radius_mm }
 
   material = try viewer.material(state, sent.material)
-  setup = sent.setup(material.radius_percent)
+  (shop, setup) = (viewer.shop(state), sent.setup(material.radius_percent))
   conditions = Conditions {
     setup,
     safe_depth: sent.die.safe_depth_mm,
     springback: viewer.learned(state, sent.material, setup)?.springback else material.initial,
-    tolerance: viewer.shop(state).tolerance,
+    tolerance: shop.tolerance,
+    ram_offset: shop.ram_offset,
   }
 
   bends = sent.targets_deg.map(target => Bend { target })

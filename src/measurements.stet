@@ -54,6 +54,7 @@ fn learned_view(setup: Setup, learned: Learned) -> LearnedView {
 }
 
 // `known` is today's springback for the part's setup, and `predicted` is the angle that it gives.
+// `depth` is the punch's real travel, so no offset has a say in what's learned.
 data MeasuredBend { part: Part, material: Material, depth: Depth, known: Learned, predicted: Angle }
 
 // Finds the bend that was measured, and refuses one that nothing can be learned from.

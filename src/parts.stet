@@ -4,7 +4,7 @@ import ./units { Angle }
 
 pub data Bend { target: Angle, outcome: Outcome? = none }
 
-// `conditions` has the tolerance, inside radius and springback of the moment when it was sent.
+// `conditions` has the tolerance, offset, inside radius and springback of when it was sent.
 pub data Part { name: Text, material: Text, conditions: Conditions, bends: List<Bend> }
 
 // The part as it was sent, with no outcomes.
@@ -19,12 +19,15 @@ pub fn Part.is_solved(self) -> Bool { @bends.all(bend => bend.outcome is not non
 
 pub fn Part.is_unsolved(self) -> Bool { @bends.all(bend => bend.outcome is none) }
 
-// Whether each depth is within the safe depth, and its angle within the tolerance.
+// Whether each travel and its setting are within the safe depth, and its angle within the
+// tolerance.
 pub fn Part.is_within_limits(self) -> Bool {
   Conditions { safe_depth, tolerance, .. } = @conditions
   @bends.all(bend => {
     some(:solved(depth, predicted)) = bend.outcome else return true
-    depth <= safe_depth and bend.target - tolerance <= predicted <= bend.target + tolerance
+    depth <= safe_depth
+      and @conditions.ram_setting(depth) <= safe_depth
+      and bend.target - tolerance <= predicted <= bend.target + tolerance
   })
 }
 

@@ -1,6 +1,8 @@
 import tasks
-import server/scenarios { kill, start }
-import ./scenes { put_offset, sign_up, with_server }
+import server/scenarios { Reply, TestClient, kill, set_disk_fault, start }
+import ./scenes {
+  bracket, put_offset, s235, sheet_of, sign_up, submit_job, with_percent, with_server,
+}
 
 test "a shop's tolerance is half a degree until it sets its own" with scenarios {
   with_server(() => {
@@ -60,5 +62,89 @@ test "a tolerance that's put at the same time doesn't undo a new offset" with sc
     bodies = [`{"tolerance_deg":0.25}`, `{"tolerance_deg":0.25,"ram_offset_mm":0.1}`]
     _ = simulate(only: [], () => tasks.map_index(3, i => ann.put("/shop", bodies[i % 2])))
     expect ann.get("/shop").body == `{"tolerance_deg":0.25,"ram_offset_mm":0.10}`
+  })
+}
+
+// Returns the owner of a new shop, which has README.md's S235 at 16%.
+fn open_press() -> TestClient {
+  owner = sign_up("ann")
+  expect owner.put("/materials/S235", with_percent(s235, "16")).status() == 200
+  owner
+}
+
+fn sheet_at(owner: TestClient, offset: Str, parts: [Text]) -> Reply {
+  expect put_offset(owner, offset).status() == 200
+  sheet_of(owner, submit_job(owner, parts))
+}
+
+test "a sheet's depths have the offset of when it was sent, and its angles don't" with scenarios {
+  with_server(() => {
+    (ann, part) = (open_press(), bracket("90,120,178,60"))
+    a = sheet_at(ann, "0.1", [part, part])
+    for i in 0..2 { expect a.json_at("parts.{i}.ram_offset_mm") == "0.10" }
+    expect a.json_at("parts.0.bends")
+      == `[{"target_deg":90.00,"depth_mm":6.34,"predicted_deg":90.02},`
+        + `{"target_deg":120.00,"depth_mm":4.21,"predicted_deg":120.06},`
+        + `{"target_deg":178.00,"depth_mm":0.25,"predicted_deg":178.03},`
+        + `{"target_deg":60.00,"refused":"bottoms_out","nearest_deg":89.64}]`
+
+    b = sheet_at(ann, "-0.25", [part])
+    expect b.json_at("parts.0.ram_offset_mm") == "-0.25"
+    expect b.json_at("parts.0.bends")
+      == `[{"target_deg":90.00,"depth_mm":5.99,"predicted_deg":90.02},`
+        + `{"target_deg":120.00,"depth_mm":3.86,"predicted_deg":120.06},`
+        + `{"target_deg":178.00,"depth_mm":-0.10,"predicted_deg":178.03},`
+        + `{"target_deg":60.00,"refused":"bottoms_out","nearest_deg":89.64}]`
+    expect ann.get("/jobs/{a.text_at("id")}").body == a.body
+  })
+}
+
+test "a queued job keeps the offset of when it was sent" with scenarios {
+  with_server(() => {
+    ann = open_press()
+    _ = put_offset(ann, "0.1")
+    set_disk_fault(:slow(200ms))
+    _ = tasks.map_index(40, _ => submit_job(ann, [bracket("135")]))
+    waiting = submit_job(ann, [bracket("90")])
+    expect put_offset(ann, "-0.25").status() == 200
+
+    queued = ann.get("/jobs/{waiting}")
+    expect (queued.text_at("status"), queued.json_at("parts.0.ram_offset_mm")) == ("queued", "0.10")
+    set_disk_fault(:ok)
+    expect sheet_of(ann, waiting).json_at("parts.0.bends.0.depth_mm") == "6.34"
+  })
+}
+
+fn safe_to(depth: Str, targets: Str) -> Text {
+  bracket(targets).replace(`"safe_depth_mm":8`, "\"safe_depth_mm\":{depth}")
+}
+
+test "an offset takes neither a sheet's depth nor the punch past the safe depth" with scenarios {
+  with_server(() => {
+    ann = open_press()
+    refusal = `{"target_deg":90.00,"refused":"past_safe_depth","nearest_deg":90.53}`
+    expect sheet_at(ann, "0", [safe_to("6.2", "90")]).json_at("parts.0.bends.0") == refusal
+
+    // The right angle's travel of 6.24 is safe here, but its setting of 6.34 isn't.
+    short = sheet_at(ann, "0.1", [safe_to("6.3", "90,90.53"), safe_to("6.34", "90")])
+    expect short.json_at("parts.0.bends.0") == refusal
+    expect short.json_at("parts.0.bends.1.depth_mm") == "6.30"
+    expect short.json_at("parts.1.bends.0.depth_mm") == "6.34"
+
+    // Here its setting of 5.99 is safe, but its travel isn't.
+    far = sheet_at(ann, "-0.25", [safe_to("6.2", "90,90.53")])
+    expect far.json_at("parts.0.bends.0") == refusal
+    expect far.json_at("parts.0.bends.1.depth_mm") == "5.95"
+  })
+}
+
+test "a ram that can't reach the sheet within the safe depth can only leave it flat"
+    with scenarios {
+  with_server(() => {
+    sheet = sheet_at(open_press(), "2", [safe_to("1.5", "178,180"), bracket("180")])
+    expect sheet.json_at("parts.0.bends")
+      == `[{"target_deg":178.00,"refused":"past_safe_depth","nearest_deg":180.00},`
+        + `{"target_deg":180.00,"depth_mm":1.50,"predicted_deg":180.00}]`
+    expect sheet.json_at("parts.1.bends.0.depth_mm") == "2.00"
   })
 }

@@ -1,6 +1,6 @@
 // Finds the ram depth for a target angle, or says why there's none.
 import ./geometry { Limit, Setup }
-import ./units { Angle, Depth, RamTravel, Springback, Tolerance, to_angle }
+import ./units { Angle, Depth, RamOffset, RamTravel, Springback, Tolerance, to_angle }
 
 // Everything that a bend's depth depends on, apart from its target.
 pub data Conditions {
@@ -8,15 +8,34 @@ pub data Conditions {
   safe_depth: Depth,
   springback: Springback,
   tolerance: Tolerance,
+  ram_offset: RamOffset = 0,
+}
+
+// The number to type in, for the punch to travel that far. That's what a sheet calls the depth.
+pub fn Conditions.ram_setting(self, travel: Depth) -> RamTravel {
+  // No safe setting reaches the sheet, so the only travel is 0, and any of them leaves it flat.
+  if @ram_offset > @safe_depth { return @safe_depth }
+  travel + @ram_offset
 }
 
 // - `too_sharp`: even the deepest stroke leaves the angle more open than the target.
 // - `between_steps`: the target lies between two of the ram's steps, and neither is in tolerance.
 pub type Refusal = too_sharp(Limit) | between_steps
 
+// `depth` is the punch's real travel, which `ram_setting` turns into the number on a sheet.
 pub type Outcome = solved(depth: Depth, predicted: Angle) | refused(reason: Refusal, nearest: Angle)
 
+// A ram that stops short is set deeper than it travels, and that setting mustn't pass the safe
+// depth either. A bend with no such setting is refused as if the stroke were that much shorter.
 pub fn Conditions.solve(self, target: Angle) -> Outcome {
+  outcome = @solve_travel(target)
+  if @ram_offset <= 0 { return outcome }
+  if outcome is :solved(travel, _) and travel + @ram_offset <= @safe_depth { return outcome }
+  Conditions { ..self, safe_depth: max(@safe_depth - @ram_offset, 0) }.solve_travel(target)
+}
+
+// Solves for the punch's real travel, whatever the offset is.
+fn Conditions.solve_travel(self, target: Angle) -> Outcome {
   spec deepest = @setup.deepest_stroke(@safe_depth)
 
   claim if result is :solved(depth, predicted) {

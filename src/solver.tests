@@ -46,9 +46,12 @@ test "the nearest angle isn't rounded to one that's out of reach" {
 test "the solver agrees with trying every depth" (conditions: Conditions, target: Angle) {
   set_time_limit(120s)
   deepest = conditions.setup.deepest_stroke(conditions.safe_depth)
-  angles = List.filled_by(deepest.depth.units + 1, step => {
-    conditions.setup.predict(conditions.springback, RamTravel.units(step)).angle
-  })
+
+  // A travel can't be used if its setting is past the safe depth, but a sheet can always stay flat.
+  travels = List
+    .filled_by(deepest.depth.units + 1, step => RamTravel.units(step))
+    .filter(travel => travel == 0 or travel + conditions.ram_offset <= conditions.safe_depth)
+  angles = travels.map(travel => conditions.setup.predict(conditions.springback, travel).angle)
 
   best = angles.find_min_by(angle => (angle - F64(target)).abs()) else panic("0 is a depth")
   hundredths = angles[best] * 100.0
@@ -58,7 +61,9 @@ test "the solver agrees with trying every depth" (conditions: Conditions, target
     :solved(depth, predicted) => {
       expect depth.units == best and (F64(predicted.units) - hundredths).abs() <= 0.5
       expect miss <= F64(conditions.tolerance.units) + 0.5
-      expect angles.any(angle => angle <= F64(target))
+      expect any step in 0..=deepest.depth.units {
+        conditions.setup.predict(conditions.springback, RamTravel.units(step)).angle <= F64(target)
+      }
     }
     :refused(:too_sharp(_), nearest) => {
       expect angles.all(angle => angle > F64(target))
@@ -118,7 +123,14 @@ test "every mix of the smallest and largest inputs is solved or refused" {
     inside_radius: each(0, 1000),
   }
 
-  conditions = Conditions { ..usual, setup, safe_depth: each(0, 1000), springback: each(-10, 45) }
+  conditions = Conditions {
+    ..usual,
+    setup,
+    safe_depth: each(0, 1000),
+    springback: each(-10, 45),
+    ram_offset: each(-2, 0, 2),
+  }
+
   for degrees in 0..=180 {
     match conditions.solve(Degrees(degrees)) {
       :solved(_, predicted) => expect (predicted - Degrees(degrees)).abs() <= 0.5
@@ -141,4 +153,29 @@ test "an angle that's offered near the deepest stroke gets a depth" (conditions:
 test "a bend gets what a punch of its inside radius would" (conditions: Conditions, target: Angle) {
   setup = Setup { ..conditions.setup, punch_radius: conditions.setup.inside_radius }
   expect conditions.solve(target) == Conditions { ..conditions, setup }.solve(target)
+}
+
+test "an offset only shifts a depth, unless that takes it past the safe depth" (
+  conditions: Conditions,
+  target: Angle,
+) {
+  plain = Conditions { ..conditions, ram_offset: 0 }.solve(target)
+  if plain is :solved(travel, _) and travel + conditions.ram_offset <= conditions.safe_depth {
+    expect conditions.solve(target) == plain
+    expect conditions.ram_setting(travel) == travel + conditions.ram_offset
+  }
+}
+
+// Generated safe depths seldom land this close to a bend's setting.
+test "a bend is refused for its offset exactly if its setting would pass the safe depth" {
+  offset = Conditions { ..usual, ram_offset: each(0.01, 0.1, 2) }
+  for target in [Degrees(90), 100, 120, 178] {
+    :solved(travel, predicted) = usual.solve(target) else panic("it's in reach")
+    setting = travel + offset.ram_offset
+    expect Conditions { ..offset, safe_depth: setting }.solve(target) == :solved(travel, predicted)
+
+    shallow = Conditions { ..offset, safe_depth: setting - 0.01 }
+    :refused(:too_sharp(:safe_depth), nearest) = shallow.solve(target) else panic("it's too deep")
+    expect shallow.solve(nearest) is :solved(deepest, _) and deepest == travel - 0.01
+  }
 }

@@ -3,7 +3,7 @@
 import ./parts { Bend }
 import ./samples { steel, usual, v16 }
 import ./solver { Conditions, Outcome }
-import ./units { Millimetres }
+import ./units { Depth, Millimetres }
 
 // Returns whether the rules let `shop` make this edit to Ann's rows. She has `steel`, and has
 // learned a springback of 2.75 for it on `v16`.
@@ -191,6 +191,19 @@ test "a saved depth is within its part's safe depth and tolerance" {
   }
 }
 
+test "neither a saved travel nor its setting is past the safe depth, whatever the offset" {
+  choices: [(RamOffset, Depth); 2] = [(0.1, 7.9), (-0.1, 8)]
+  for (ram_offset, deepest) in choices {
+    conditions = Conditions { ..usual, ram_offset }
+    broken = [deepest, deepest + 0.01].map(travel => broken_by(:absent, state => {
+      put_job(edit state, :done)
+      put_part(edit state, 0, Part { ..part_with(at_90, :solved(travel, 90)), conditions })
+    }))
+
+    expect broken[0] is none and broken[1] == past_limits
+  }
+}
+
 test "a job has every outcome if it's done, and none before" {
   expect broken_by_finishing(part_with(at_90, none)) == not_at_once
   expect broken_by_finishing(part_with(none, none)) == not_at_once
@@ -210,6 +223,7 @@ test "solving a part can't change what was sent" {
     Part { ..solved, conditions: Conditions { ..usual, safe_depth: 9 } },
     Part { ..solved, conditions: Conditions { ..usual, tolerance: 1 } },
     Part { ..solved, conditions: Conditions { ..usual, springback: 2 } },
+    Part { ..solved, conditions: Conditions { ..usual, ram_offset: 0.1 } },
     Part { ..solved, conditions: Conditions { ..usual, setup: Setup { ..v16, inside_radius: 2 } } },
     Part { ..solved, bends: [solved.bends[0]] },
     Part { ..solved, bends: [solved.bends[0], Bend { target: 90.01, outcome: at_90 }] },

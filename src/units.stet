@@ -27,7 +27,7 @@ pub type Percent = Decimal(1) where 0 <= it <= 50
 // The ram moves in hundredths of a millimetre.
 pub type RamTravel = Decimal(2)
 
-// How far the punch has gone since it first touched the sheet.
+// How far the punch has gone since it first touched the sheet. This is real travel, with no offset.
 pub type Depth = RamTravel where 0 <= it <= 1000
 
 // How far short of its setting the ram stops. It's negative for a ram that goes too far.

@@ -76,7 +76,9 @@ test "a shop, a sheet and a queued job from before the offset are kept" with sce
   with_old_data(before_offset, before_offset_key, ann => {
     expect ann.get("/shop").body == `{"tolerance_deg":0.25,"ram_offset_mm":0.00}`
     for job in [done_bracket, queued_bracket] {
-      expect sheet_of(ann, job).json_at("parts.0.bends")
+      sheet = sheet_of(ann, job)
+      expect sheet.json_at("parts.0.ram_offset_mm") == "0.00"
+      expect sheet.json_at("parts.0.bends")
         == `[{"target_deg":90.00,"depth_mm":6.24,"predicted_deg":90.02},`
           + `{"target_deg":120.00,"depth_mm":4.11,"predicted_deg":120.06},`
           + `{"target_deg":178.00,"depth_mm":0.15,"predicted_deg":178.03},`

@@ -3,10 +3,11 @@ import json { Json }
 import ./geometry { Setup }
 import ./parts { Bend, Part }
 import ./radius
-import ./solver { Refusal }
+import ./solver { Conditions, Refusal }
 import ./state { Job, MaterialName }
 import ./units {
-  Angle, Depth, DieAngle, Opening, Percent, Radius, Springback, Thickness, Tolerance,
+  Angle, Depth, DieAngle, Opening, Percent, Radius, RamOffset, RamTravel, Springback, Thickness,
+  Tolerance,
 }
 
 pub type PartName = Text where it.size <= 200
@@ -70,6 +71,7 @@ pub data PartView {
   die: Die,
   springback_deg: Springback,
   tolerance_deg: Tolerance,
+  ram_offset_mm: RamOffset,
   bends: List<BendView>,
 }
 
@@ -78,7 +80,7 @@ pub type Reason = past_safe_depth | bottoms_out | pinches | between_steps
 // Once its job is done, a bend has either the second and third fields or the last two.
 pub data BendView {
   target_deg: Angle,
-  depth_mm: Depth? = none,
+  depth_mm: RamTravel? = none,  // with the offset, so it may be below zero
   predicted_deg: Angle? = none,
   refused: Reason? = none,
   nearest_deg: Angle? = none,
@@ -97,7 +99,7 @@ pub fn part_view(part: Part) -> PartView {
   claim result.tolerance_deg == part.conditions.tolerance
   claim result.springback_deg == part.conditions.springback
   claim result.bends.size == part.bends.size
-  claim every i in 0..part.bends.size { result.bends[i].shows(part.bends[i]) }
+  claim every i in 0..part.bends.size { result.bends[i].shows(part.bends[i], part.conditions) }
 
   setup = part.conditions.setup
   PartView {
@@ -114,26 +116,32 @@ pub fn part_view(part: Part) -> PartView {
     },
     springback_deg: part.conditions.springback,
     tolerance_deg: part.conditions.tolerance,
-    bends: part.bends.map(bend_view),
+    ram_offset_mm: part.conditions.ram_offset,
+    bends: part.bends.map(bend => bend_view(bend, part.conditions)),
   }
 }
 
-spec fn BendView.shows(self, bend: Bend) -> Bool {
+spec fn BendView.shows(self, bend: Bend, conditions: Conditions) -> Bool {
   (answer, refusal) = ((@depth_mm, @predicted_deg), (@refused, @nearest_deg))
   @target_deg == bend.target and match bend.outcome {
-    some(:solved(depth, angle)) => answer == (depth, angle) and refusal is (none, none)
+    some(:solved(travel, angle)) =>
+      answer == (conditions.ram_setting(travel), angle) and refusal is (none, none)
     some(:refused(why, nearest)) => answer is (none, none) and refusal == (reason(why), nearest)
     none => answer is (none, none) and refusal is (none, none)
   }
 }
 
-fn bend_view(bend: Bend) -> BendView {
-  claim result.shows(bend)
+fn bend_view(bend: Bend, conditions: Conditions) -> BendView {
+  claim result.shows(bend, conditions)
 
   target_deg = bend.target
   match bend.outcome {
     none => BendView { target_deg }
-    some(:solved(depth_mm, predicted_deg)) => BendView { target_deg, depth_mm, predicted_deg }
+    some(:solved(travel, predicted_deg)) => BendView {
+      target_deg,
+      depth_mm: conditions.ram_setting(travel),
+      predicted_deg,
+    }
     some(:refused(why, nearest_deg)) => BendView { target_deg, refused: reason(why), nearest_deg }
   }
 }

@@ -83,7 +83,7 @@ test "a sheet repeats each part as it was sent" with scenarios {
     sheet = sheet_of(ann, submit_job(ann, ["\{{sent},\"die\":{die},\"targets_deg\":[180]}"]))
     expect sheet.json_at("parts.0")
       == "\{{sent},\"inside_radius_mm\":0.800,\"die\":{die},"
-        + `"springback_deg":1.50,"tolerance_deg":0.50,`
+        + `"springback_deg":1.50,"tolerance_deg":0.50,"ram_offset_mm":0.00,`
         + `"bends":[{"target_deg":180.00,"depth_mm":0.00,"predicted_deg":180.00}]}`
   })
 }
