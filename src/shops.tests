@@ -1,7 +1,8 @@
 import tasks
 import server/scenarios { Reply, TestClient, kill, set_disk_fault, start }
 import ./scenes {
-  bracket, put_offset, s235, sheet_of, sign_up, submit_job, with_percent, with_server,
+  ask_radius, bracket, expect_conflict, measure, put_offset, s235, sheet_of, sign_up, submit_job,
+  with_percent, with_server,
 }
 
 test "a shop's tolerance is half a degree until it sets its own" with scenarios {
@@ -146,5 +147,43 @@ test "a ram that can't reach the sheet within the safe depth can only leave it f
       == `[{"target_deg":178.00,"refused":"past_safe_depth","nearest_deg":180.00},`
         + `{"target_deg":180.00,"depth_mm":1.50,"predicted_deg":180.00}]`
     expect sheet.json_at("parts.1.bends.0.depth_mm") == "2.00"
+  })
+}
+
+test "measurements and trials go by the real travel, and all offsets share a springback"
+    with scenarios {
+  with_server(() => {
+    (ann, part) = (open_press(), bracket("90,120,178,60"))
+    a = sheet_at(ann, "0.1", [part]).text_at("id")
+    b = sheet_at(ann, "-0.25", [part]).text_at("id")
+    for job in [a, b] {
+      expect ask_radius(ann, job, "119", bend: 1).body
+        == `{"radius_percent":18.6,"inside_radius_mm":2.976,"predicted_deg":119.02}`
+    }
+
+    expect measure(ann, a, "90.42").json_at("springback_deg") == "1.70"
+    second = measure(ann, b, "90.01")
+    expect (second.json_at("springback_deg"), second.int_at("measurements")) == ("1.60", 2)
+    expect ann.get("/materials/S235/springback").json_at("items") == "[{second.body}]"
+
+    // This one's depth is below zero, but it does bend the sheet.
+    expect_conflict(measure(ann, b, "178", bend: 2), "too_slight")
+
+    kill()
+    start([])
+    expect ann.get("/shop").json_at("ram_offset_mm") == "-0.25"
+    expect sheet_of(ann, submit_job(ann, [part])).json_at("parts.0.bends.0")
+      == `{"target_deg":90.00,"depth_mm":6.00,"predicted_deg":89.99}`
+  })
+}
+
+test "a sheet teaches the same, whatever the offset was or is now" with scenarios {
+  with_server(() => {
+    ann = open_press()
+    job = sheet_at(ann, each("-2", "0", "1.5"), [bracket("90,180")]).text_at("id")
+    expect put_offset(ann, each("-2", "0", "2")).status() == 200
+    expect_conflict(measure(ann, job, "179", bend: 1), "not_bent")
+    expect measure(ann, job, "90.42").json_at("springback_deg") == "1.70"
+    expect sheet_at(ann, "0", [bracket("90")]).json_at("parts.0.bends.0.depth_mm") == "6.26"
   })
 }
