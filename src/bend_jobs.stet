@@ -76,6 +76,7 @@ fn new_part(state: State, viewer: Viewer, sent: NewPart) -> Part? {
   claim (result is none) == (viewer.material(state, sent.material) is none)
   claim if result is some(part) { is_as_sent(part, sent) }
   claim if result is some(part) { part.conditions.tolerance == viewer.shop(state).tolerance }
+  claim if result is some(part) { part.conditions.ram_offset == viewer.shop(state).ram_offset }
   claim if result is some(part) and viewer.material(state, part.material) is some(material) {
     match viewer.learned(state, part.material, part.conditions.setup) {
       some(learned) => part.conditions.springback == learned.springback

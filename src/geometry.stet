@@ -129,3 +129,10 @@ pub fn Setup.deepest_stroke(self, safe_depth: Depth) -> Stroke {
 
   deepest
 }
+
+pub proof fn less_safe_depth_is_no_deeper(setup: Setup, less: Depth, more: Depth) {
+  require less <= more
+  claim if setup.deepest_stroke(less) returns short and setup.deepest_stroke(more) returns long {
+    short.depth <= long.depth
+  }
+}

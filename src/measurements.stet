@@ -82,6 +82,20 @@ fn measured_bend(state: State, viewer: Viewer, id: Str, sent: Measurement) -> Me
   MeasuredBend { part, material, depth, known, predicted }
 }
 
+// What a measurement or a trial is judged by doesn't depend on any shop's present settings.
+pub proof fn settings_change_no_measurement(
+  state: State,
+  other: State,
+  viewer: Viewer,
+  id: Str,
+  sent: Measurement,
+) {
+  claim if measured_bend(state, viewer, id, sent) returns bend {
+    measured_bend(State { ..state, shops: other.shops }, viewer, id, sent) returns same
+      and same == bend
+  }
+}
+
 fn record(caller: SignedIn<Text>, request: Request, id: Str, sent: Measurement) -> Response {
   database.write(request, caller, (state, tx) => {
     // Measuring changes nothing, unless the bend's target on its sheet is 135° or sharper.

@@ -5,7 +5,7 @@ import server/private_rows { Private }
 import server/verbs { Verbs }
 import ./access
 import ./keys { keys_allowed }
-import ./state { Shop, database }
+import ./state { Shop, State, database }
 import ./units { RamOffset, Tolerance }
 
 pub fn add_routes(edit router: http.Router<Text>) {
@@ -28,6 +28,9 @@ NewSettings is Json { null_is_none = false }
 
 fn change(caller: SignedIn<Text>, request: Request, sent: NewSettings) -> Response {
   database.write(request, caller, (state, tx) => {
+    // No sheet changes, and nothing that was learned is forgotten.
+    claim identical(state, State { ..old state, shops: state.shops })
+
     present = access.writer_for(tx).shop(state)
     shop = Shop {
       tolerance: sent.tolerance_deg,

@@ -28,10 +28,41 @@ pub type Outcome = solved(depth: Depth, predicted: Angle) | refused(reason: Refu
 // A ram that stops short is set deeper than it travels, and that setting mustn't pass the safe
 // depth either. A bend with no such setting is refused as if the stroke were that much shorter.
 pub fn Conditions.solve(self, target: Angle) -> Outcome {
+  // Neither the punch nor the number that's typed in goes past the safe depth.
+  claim if result is :solved(travel, _) {
+    travel <= @safe_depth and @ram_setting(travel) <= @safe_depth
+  }
+
+  // That number is the travel plus the offset, unless the ram can't safely reach the sheet at all.
+  claim if result is :solved(travel, _) {
+    @ram_setting(travel) == travel + @ram_offset or @ram_offset > @safe_depth and travel == 0
+  }
+
+  // The angle is the one for the real travel, which is never clipped.
+  claim if result is :solved(travel, predicted) {
+    predicted == @predicted(travel)
+      and -@tolerance <= predicted - target <= @tolerance
+      and travel <= @setup.deepest_stroke(@safe_depth).depth
+      and @is_beside_target(travel, target)
+  }
+
+  // A bend keeps its travel if the setting is safe. Any other gets the answer for the stroke that
+  // can be set, which is the whole one unless the ram stops short.
+  claim match @solve_travel(target) {
+    :solved(travel, predicted) if travel + @ram_offset <= @safe_depth =>
+      result == :solved(travel, predicted)
+    outcome if @ram_offset <= 0 => result == outcome
+    else => result
+      == Conditions { ..self, safe_depth: max(@safe_depth - @ram_offset, 0) }.solve_travel(target)
+  }
+
   outcome = @solve_travel(target)
   if @ram_offset <= 0 { return outcome }
   if outcome is :solved(travel, _) and travel + @ram_offset <= @safe_depth { return outcome }
-  Conditions { ..self, safe_depth: max(@safe_depth - @ram_offset, 0) }.solve_travel(target)
+
+  safe_travel: Depth = max(@safe_depth - @ram_offset, 0)
+  proof geometry.less_safe_depth_is_no_deeper(@setup, safe_travel, @safe_depth)
+  Conditions { ..self, safe_depth: safe_travel }.solve_travel(target)
 }
 
 // Solves for the punch's real travel, whatever the offset is.

@@ -97,6 +97,7 @@ pub fn part_view(part: Part) -> PartView {
   claim result.inside_radius_mm == part.conditions.setup.inside_radius
   claim result.die.safe_depth_mm == part.conditions.safe_depth
   claim result.tolerance_deg == part.conditions.tolerance
+  claim result.ram_offset_mm == part.conditions.ram_offset
   claim result.springback_deg == part.conditions.springback
   claim result.bends.size == part.bends.size
   claim every i in 0..part.bends.size { result.bends[i].shows(part.bends[i], part.conditions) }
