@@ -13,9 +13,10 @@ It listens on `HOST` and `PORT` (127.0.0.1:8080), and keeps its data in the fold
 If it's called by a domain name, list that in `HOSTS`. All sheets are also kept in memory, so allow
 about 250 MB for each shop that fills its quota with the largest jobs.
 
-Data from before sheets had an inside radius is upgraded as the server starts. Its materials get 0%,
-and its sheets and springbacks their punch's radius. **Copy `DATA` first, with the server stopped,**
-since the older build can't open it afterwards.
+Older data is upgraded as the server starts. If it's from before shops had a ram offset, its shops,
+sheets and queued jobs get an offset of 0. If it's from before sheets had an inside radius, its
+materials get 0%, and its sheets and springbacks their punch's radius. **Copy `DATA` first, with the
+server stopped,** since an older build can't open it afterwards.
 
 **Set `JOIN_CODE` on any server that strangers can reach.** Without it anyone can sign up, and fill
 the memory. With it, `POST /join` needs the same text in `join_code`, beside the name and password,
@@ -42,15 +43,15 @@ Send a job, read its sheet once its `status` has gone from `queued` to `done`, a
     api $KEY GET /jobs/$JOB
     api $KEY POST /jobs/$JOB/measurements --json '{"part": 0, "bend": 0, "angle_deg": 90.4}'
 
-The sheet repeats each part with the inside radius (2.56 mm here), springback and tolerance that were
-used, and these `bends`:
+The sheet repeats each part with the inside radius (2.56 mm here), springback, tolerance and ram offset
+that were used, and these `bends`:
 
     {"target_deg":90.00,"depth_mm":6.24,"predicted_deg":90.02}
     {"target_deg":60.00,"refused":"bottoms_out","nearest_deg":89.64}
 
 | `refused` | Why |
 |-|-|
-| `past_safe_depth` | The bend needs more than the die's safe depth |
+| `past_safe_depth` | The bend needs more than the die's safe depth, in real travel or with the offset |
 | `bottoms_out` | The sheet would meet the face of the V first |
 | `pinches` | At its inside radius, the sheet is too wide to go that far between the shoulders |
 | `between_steps` | No whole hundredth of a millimetre is within the shop's tolerance |
@@ -58,6 +59,25 @@ used, and these `bends`:
 Only a bend whose target is 135° or sharper teaches. A more open one has too little springback to
 measure, so reporting it gets 409 `too_slight` and changes nothing, whatever the angle was. It still
 gets its depth from what sharper bends have taught.
+
+## The ram's offset
+
+If a press doesn't stop at the depth that it's set to, give the difference once, as `ram_offset_mm`.
+**It's positive for a ram that stops short, and negative for one that goes too far.** It runs from -2
+to 2 in hundredths, and is 0 at first. For a ram that stops 0.10 mm short:
+
+    api $OWNER PUT /shop --json '{"tolerance_deg": 0.5, "ram_offset_mm": 0.1}'
+
+`tolerance_deg` is always needed. If the offset is left out, the shop keeps the one that it has.
+
+A sheet's `depth_mm` is the number to type in: the travel that the bend needs, plus the offset of when
+the job was sent. So the right angle above would get 6.34, and still 90.02°. With a negative offset, a
+nearly flat bend's depth may be below zero. Measurements and trial bends go by the real travel, which
+is their sheet's depth less their sheet's offset. Changing the offset changes no sheet and forgets no
+springback.
+
+**The safe depth limits both numbers,** the depth on the sheet and the real travel. With an offset of
+0.10 and a safe depth of 6.30, that right angle gets `past_safe_depth`, though it travels only 6.24.
 
 ## The inside radius
 
@@ -105,7 +125,7 @@ trial is refused wherever a measurement would be, apart from the quota, and in t
 | `POST /join`, `/login`, `/logout` | | A shop's account and its sessions |
 | `POST /password` | | Changes its password, given `password` and `new_password` |
 | `POST /keys`, `GET /keys`, `DELETE /keys/:id` | | Its API keys |
-| `GET /shop`, `PUT /shop` | To read | Its tolerance, as `{"tolerance_deg": 0.5}`, which is the default |
+| `GET /shop`, `PUT /shop` | To read | Its tolerance and ram offset, which start as `{"tolerance_deg": 0.5, "ram_offset_mm": 0}` |
 | `GET /materials`, `PUT` and `DELETE /materials/:name` | To read | Its materials |
 | `GET /materials/:name/springback` | Yes | What has been learned for each thickness, tooling and inside radius |
 | `POST /jobs`, `GET /jobs`, `GET` and `DELETE /jobs/:id` | Yes | Jobs, of up to 1,000 parts with 50 bends each |
@@ -120,18 +140,22 @@ Changing the password ends all of the shop's sessions and keys, and answers with
 `token`. **Planning software then needs a new key.** A forgotten password can't be reset.
 
 - An **angle** is between the flanges, so a flat sheet has 180°.
-- A **depth** is from where the punch first touches the sheet.
+- A **travel** is from where the punch first touches the sheet. A **depth** is that plus the offset.
 - A **V opening** is between the corners that the die would have if its shoulders were sharp.
 - A **springback** is how far a right angle has to be overbent. Other bends spring back in proportion.
 
 ## What's proved, and what isn't
 
 **Proved of the solver and of learning,** for every input that gets an answer:
-- A depth is never past the safe depth, or past where the geometry says that the sheet bottoms out or
-  pinches. It's within a hundredth of a millimetre of where the predicted angle passes the target, so
-  it's never a clipped one.
-- Its predicted angle is the one for that depth, and is within the tolerance. The solver checks
+- Neither a depth nor its travel is ever past the safe depth. The depth is the travel plus the offset,
+  except that a travel of 0 may get less if the offset is over the whole safe depth.
+- A travel is never past where the geometry says that the sheet bottoms out or pinches. It's within a
+  hundredth of a millimetre of where the predicted angle passes the target, so it's never a clipped one.
+- Its predicted angle is the one for that travel, and is within the tolerance. The solver checks
   that on every call.
+- A bend is first solved for the die's whole stroke. Only if the offset is positive, and that gives no
+  depth within the safe depth, is it solved again with the offset taken off the safe depth. The next
+  three points hold for whichever stroke gave the answer.
 - A bend is refused as too sharp exactly when the deepest stroke falls short. It's then given that
   stroke's angle.
 - Any other bend is refused only if the steps on both sides of its target are out of tolerance. It's
@@ -146,13 +170,16 @@ Changing the password ends all of the shop's sessions and keys, and answers with
 - Of those, a measurement changes only springbacks at its own sheet's inside radius. A new part gets
   the same radius, springback and tolerance, and so the same depths, whatever has been learned at
   other radii.
+- Changing a shop's settings changes no sheet, material or springback. Nor does it change the travel or
+  the prediction that a measurement or a trial is judged by.
 - The percentage that's found for a trial bend is the nearest of all that reach its depth, and the
   smallest in a tie. It's within the tolerance, and gives a radius larger than the punch's. `no_fit`
   and `punch_decides` are given only for their own reasons.
 
 **Proved of the saved data,** for every route and background job, including any that's added later:
 - A saved depth or refusal is the solver's answer for that part and target.
-- A saved depth is within its part's safe depth, and its predicted angle within the tolerance.
+- A saved depth and its travel are within its part's safe depth, and its predicted angle within the
+  tolerance.
 - A job has every outcome if it's done, and none before. No part is kept without its job.
 - A sheet changes only by getting its outcomes, once, or by being deleted whole. That the workers'
   answers belong to the parts that they replace is checked on every save.
@@ -167,11 +194,12 @@ what a change saves, so they don't say that a request is accepted or that a job 
 
 **Proved on the way in and out:**
 - The part that's built from a request has the tooling, safe depth and targets that were sent. It
-  has the tolerance and the learned springback that were found for it, or else the initial one.
+  has the tolerance and offset that were found for it, and the learned springback or else the initial
+  one.
 - Its inside radius is the one that it gave, or else the larger of its punch's and its material's share
   of the V opening. It's never under the punch's, and with 0% and none given, it's the punch's.
-- The sheet that's built from a part shows its punch radius, inside radius, safe depth, tolerance and
-  springback, and each bend's own target and outcome. A refused bend has no depth.
+- The sheet that's built from a part shows its punch radius, inside radius, safe depth, tolerance,
+  offset and springback, and each bend's own target and outcome. A refused bend has no depth.
 - A stored row can be opened only for the shop that's signed in, or that a change or a job is for.
   That doesn't cover what rows are filed under: job ids, materials' names and measured tooling.
 - Only `POST /join` signs a shop up with a password, and only once the join code's check has passed.
@@ -185,14 +213,16 @@ what a change saves, so they don't say that a request is accepted or that a job 
   press.
 - That the depth, or a refusal's nearest angle, is the best of all, against trying every depth, and
   that asking for the nearest angle gets a depth.
-- Finding the right tolerance and springback for a part, and the handlers that join the proved steps
-  to a request and its JSON reply, including the word for each refusal.
+- That an offset changes a bend's travel only by way of the safe depth, and that a sheet teaches the
+  same whatever its own offset is. That an offset that's left out is kept.
+- Finding the right tolerance, offset and springback for a part, and the handlers that join the proved
+  steps to a request and its JSON reply, including the word for each refusal.
 - That a measurement of a sharper bend is accepted and applied to its own setup, and that learning
   settles on the true springback.
-- That a trial is refused as a measurement would be, and is judged by its sheet's depth and tolerance
+- That a trial is refused as a measurement would be, and is judged by its sheet's travel and tolerance
   and the initial springback. That a percentage that's left out is kept.
-- That data from before sheets had an inside radius opens with nothing lost, and that 0% gives the
-  depths that it gave then.
+- That data from before the inside radius or the offset opens with nothing lost, and that 0% and an
+  offset of 0 give the depths that they gave then.
 - That accepted jobs outlast crashes, disk faults and long waits for the workers, and that many
   large jobs get solved in little memory, as long as their sheets fit.
 - That a small job passes the backlogs of up to 300 shops, in simulation and on the built server.
