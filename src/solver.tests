@@ -45,6 +45,24 @@ test "the nearest angle isn't rounded to one that's out of reach" {
 
 test "the solver agrees with trying every depth" (conditions: Conditions, target: Angle) {
   set_time_limit(120s)
+  expect_best_of_every_depth(conditions, target)
+}
+
+// Generated targets seldom fall between two steps, or beside the last one that can be set.
+test "the solver agrees with trying every depth, around the end of the stroke" {
+  conditions = Conditions {
+    ..usual,
+    safe_depth: 6.9,
+    tolerance: each(0.02, 0.5),
+    ram_offset: each(-0.1, 0, 0.1),
+  }
+
+  for target in 9_000..=9_200 {
+    expect_best_of_every_depth(conditions, Degrees.units(target))
+  }
+}
+
+fn expect_best_of_every_depth(conditions: Conditions, target: Angle) {
   deepest = conditions.setup.deepest_stroke(conditions.safe_depth)
 
   // A travel can't be used if its setting is past the safe depth, but a sheet can always stay flat.
