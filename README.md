@@ -146,35 +146,40 @@ Changing the password ends all of the shop's sessions and keys, and answers with
 
 ## What's proved, and what isn't
 
-**Proved of the solver and of learning,** for every input that gets an answer:
+The proofs take as given the geometry, the rounding of an angle, and how far a trial's prediction is
+from its measurement. Those are only tested, as is the code that joins the proved steps to a request
+and its reply. **Nothing has been compared with a real press.**
+
+**Proved of depths and refusals,** for every input that gets an answer:
 - Neither a depth nor its travel is ever past the safe depth. The depth is the travel plus the offset,
   except that a travel of 0 may get less if the offset is over the whole safe depth.
-- A travel is never past where the geometry says that the sheet bottoms out or pinches. It's within a
-  hundredth of a millimetre of where the predicted angle passes the target, so it's never a clipped one.
-- Its predicted angle is the one for that travel, and is within the tolerance. The solver checks
+- A travel is never past where the sheet bottoms out or pinches. It's within a hundredth of a
+  millimetre of where the predicted angle passes the target, so it's never a clipped one.
+- A bend's predicted angle is the one for its travel, and is within the tolerance. The solver checks
   that on every call.
-- A bend is first solved for the die's whole stroke. Only if the offset is positive, and that gives no
-  depth within the safe depth, is it solved again with the offset taken off the safe depth. The next
-  three points hold for whichever stroke gave the answer.
-- A bend is refused as too sharp exactly when the deepest stroke falls short. It's then given that
-  stroke's angle.
-- Any other bend is refused only if the steps on both sides of its target are out of tolerance. It's
-  then given the nearer one's angle, or the sharpest in reach if that's more open.
-- So a bend that's in reach gets a depth if any depth is in tolerance. This one assumes that going
-  deeper never opens the angle, and that rounding never takes an angle across its target. Those two
+- A bend gets `past_safe_depth`, `bottoms_out` or `pinches` exactly when the deepest travel that's
+  allowed leaves it more open than its target. Its nearest angle is then the one for that travel.
+- It gets `between_steps` only if the hundredths on both sides of its target are out of tolerance. Its
+  nearest angle is then the closer one's, or the sharpest that can be asked for if that's more open.
+- So a target that the tooling can reach gets a depth, if any depth is in tolerance. This assumes that
+  going deeper never opens the angle, and that rounding never takes an angle across its target, which
   are only tested.
-- Learning keeps a springback within the material's bounds, moves it by no more than the step, and
-  never moves it against the measurement. Nothing is learned from a bend that's predicted to stay flat.
-- Measuring a bend whose target is more open than 135° changes none of the saved settings, materials,
-  sheets or springbacks.
-- Of those, a measurement changes only springbacks at its own sheet's inside radius. A new part gets
-  the same radius, springback and tolerance, and so the same depths, whatever has been learned at
-  other radii.
-- Changing a shop's settings changes no sheet, material or springback. Nor does it change the travel or
-  the prediction that a measurement or a trial is judged by.
-- The percentage that's found for a trial bend is the nearest of all that reach its depth, and the
-  smallest in a tie. It's within the tolerance, and gives a radius larger than the punch's. `no_fit`
-  and `punch_decides` are given only for their own reasons.
+- If a positive offset leaves a bend with no depth within the safe depth, it's solved again with the
+  offset taken off the safe depth. The three points above then hold for that smaller safe depth.
+
+**Proved of measurements and trials,** likewise:
+- Learning keeps a springback within the material's bounds, and moves it by no more than the step. An
+  angle that's more open than predicted never lowers it, and a sharper one never raises it. That this
+  prediction is the right one, for the sheet's travel and today's springback, is only tested.
+- Nothing is learned from a bend that's predicted to stay flat.
+- Measuring a bend whose target is more open than 135° changes no setting, material, sheet or springback.
+- Any other measurement changes only springbacks, and only at its own sheet's inside radius. A new part
+  gets the same depths whatever has been learned at other radii.
+- Changing a shop's settings changes no sheet, material or springback, nor the travel that's looked up
+  for a measurement or a trial. That their answers stay the same too is only tested.
+- A trial gets the percentage whose predicted angle is nearest, of all at which the sheet wouldn't have
+  bottomed out or pinched, and the smallest in a tie. It's within the tolerance, and gives a radius
+  larger than the punch's. `no_fit` and `punch_decides` are given only for the reasons in their table.
 
 **Proved of the saved data,** for every route and background job, including any that's added later:
 - A saved depth or refusal is the solver's answer for that part and target.
@@ -184,13 +189,14 @@ Changing the password ends all of the shop's sessions and keys, and answers with
 - A sheet changes only by getting its outcomes, once, or by being deleted whole. That the workers'
   answers belong to the parts that they replace is checked on every save.
 - A learned springback is within its material's bounds. One change moves it by at most the step, or
-  just inside new bounds that exclude it. A job keeps the springback that it was sent with, even if
-  the bounds are narrowed afterwards.
+  to the nearer of new bounds that exclude it. A job keeps the springback that it was sent with, even
+  if the bounds are narrowed afterwards.
 - A shop changes only its own settings, materials, jobs and springbacks. Accounts and keys are left
   to Stet's libraries.
 
 All but the first are also checked on every save. These proofs trust Stet's store, and are about
-what a change saves, so they don't say that a request is accepted or that a job gets done.
+what a change saves, so they don't say that a request is accepted or that a job gets done. Nor do they
+say that a job or a learned springback is deleted only when the shop asks.
 
 **Proved on the way in and out:**
 - The part that's built from a request has the tooling, safe depth and targets that were sent. It
@@ -209,8 +215,7 @@ what a change saves, so they don't say that a request is accepted or that a job 
 
 **Only tested:**
 - The geometry that the proofs take as given: the predicted angle, and where the sheet bottoms out
-  or pinches, at its inside radius, against slow models. None of it has been compared with a real
-  press.
+  or pinches, at its inside radius, against slow models.
 - That the depth, or a refusal's nearest angle, is the best of all, against trying every depth, and
   that asking for the nearest angle gets a depth.
 - That an offset changes a bend's travel only by way of the safe depth, and that a sheet teaches the
