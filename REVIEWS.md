@@ -39,3 +39,43 @@ Each of these follows NOTES.md or the ticket, but could hurt a shop. S235 and th
    so, or that the library keeps a key for only a day.
 5. **A safe bend is refused for its offset,** which is NOTES.md's open question. At 0.10 and a safe depth of
    6.30, the right angle travels 6.24, and gets `past_safe_depth` at 90.53°. README.md does warn of this.
+
+## 2027-01-07, a second review, at a5b5062
+
+**No bug was found.** This looked where the first review didn't, on the built server:
+- Full memory (`STET_MEMORY=256M`), with a kill, deletions and a restart. Writes failing for want of room,
+  by a limit on the size of files, since no disk was really filled. Nothing that was accepted was lost.
+- 500 shops sending jobs of 20, 200 and 1,000 parts at once. A one-piece job typically took 2 s behind the
+  first kind and 0.02 s behind the others, and at worst 8.6 s, while 500 of the largest were arriving.
+- One shop on 200 connections, reading sheets, asking for trials, sending and deleting jobs, passing its
+  quota, or moving the bounds of 10,000 springbacks. Another shop's one-piece job took at most 0.35 s.
+- A press modelled separately, with a known percentage and springback, on 900 ordinary setups. All 820
+  trials that got a percentage got the right one, learning settled within 0.03°, and 33,000 predicted
+  angles agreed. Trials that would have bottomed out are left out of that count, and are point 1 below.
+- 3,000 wild and ordinary measurements from 32 callers at once, which all counted and kept to the step and
+  bounds. Paging while jobs come and go, and one `Idempotency-Key` on other routes, bodies and shops.
+- The largest job indented and escaped, repeated fields, exponents, and 20,000 dies with a safe depth of 0.
+- An upgrade from the first release (1ec587b), killed with 12 jobs queued. Sheets, keys and springbacks were
+  kept, though a springback list's cursor from before it starts again at the first page. The old build then
+  refuses the data, and does it no harm.
+- The data's folder or files removed or replaced while in use. Writes then get 503.
+
+### For the owner to decide
+Each of these follows README.md or NOTES.md, but could hurt a shop. The first review's five are still open.
+
+1. **A trial that bottomed out gets a wrong percentage, with no warning.** Put S235 at 0%, as a new material
+   is, for steel that really takes 16%. The bracket's 90° gets 6.92, which drives that steel onto the die's
+   faces, so by the model it comes out at 89.51°. That looks like a good bend, and asking for its radius gets
+   200 with 6.8%. At 6.8%, sheets say 99.99° and 120.01° for bends that come out at 93.65° and 116.47°. Trials
+   at 92° and 95° get 9.7% and 13.7%, while those at 100° and 120° get 16%. README.md advises about 120°, but
+   doesn't say that a sharper trial can get a wrong answer. Should a trial be refused when its angle is
+   about the one at which the sheet bottoms out, since any larger percentage would explain it too?
+2. **After the memory has been full, jobs stay queued for up to ten minutes more, with the server idle.** At
+   256M, four shops had 275 of the largest jobs accepted, and only 24 were solved. After 18 minutes the
+   server was restarted with 4G. It solved nothing for 9 minutes, and then all 251 in 45 s. Making room by
+   deleting jobs left a wait too. NOTES.md says only "until there's room". Should the wait between tries be
+   shorter, or end at a restart? README.md doesn't name `STET_MEMORY` either.
+3. **A springback that's held at its bound isn't pointed out.** With steel that springs back 4.5° and S235's
+   bound of 3°, the bracket's 120° settles at 4.18 and "120.00°", and comes out at 120.95°. Reporting that
+   gets 200 each time, and the only sign is that the springback stays at 3.00. SPEC.md asks for the bound.
+   Should the reply say that it was reached?
