@@ -208,6 +208,35 @@ test "a trial ignores the radius that its part gave" with scenarios {
   })
 }
 
+test "a trial that may have bottomed out is refused, but can still be measured" with scenarios {
+  with_server(() => {
+    (ann, owner) = (open_shop("ann"), log_in("ann"))
+    set_percent("0")
+    sheet = new_sheet(ann, [bracket("90,100,120,150")])
+    expect [0, 1, 2].map(i => sheet.json_at("parts.0.bends.{i}.depth_mm"))
+      == ["6.92", "5.99", "4.36"]
+
+    // On both faces, a springback of 3° opens to 90.97°, and the tolerance is 0.5°.
+    a = sheet.text_at("id")
+    for angle in ["89.51", "90.2", "82"] { expect_conflict(ask_radius(ann, a, angle), "too_sharp") }
+    expect ask_radius(ann, a, "89.51").contains("try a more open bend")
+    expect_conflict(ask_radius(ann, a, "91.47", bend: 1), "too_sharp")
+    expect ask_radius(ann, a, "91.48", bend: 1).json_at("radius_percent") == "18.1"
+    expect ask_radius(ann, a, "93.26", bend: 1).json_at("radius_percent") == "16.0"
+    expect ask_radius(ann, a, "116.32", bend: 2).json_at("radius_percent") == "16.0"
+    expect_conflict(ask_radius(ann, a, "89.51", bend: 3), "too_slight")
+
+    // The limit follows today's highest springback, but keeps the sheet's own tolerance.
+    expect owner.put("/materials/S235", s235.replace(":3,", ":2,")).status() == 200
+    expect owner.put("/shop", `{"tolerance_deg":2}`).status() == 200
+    expect_conflict(ask_radius(ann, a, "90.5", bend: 1), "too_sharp")
+    expect ask_radius(ann, a, "90.51", bend: 1).json_at("radius_percent") == "19.1"
+
+    set_percent("0")
+    expect learned(measure(ann, a, "89.51")) == ["1.000", "1.27", "1"]
+  })
+}
+
 // Sends this body as a measurement and as a trial, and expects the same refusal of both.
 fn expect_refused_alike(shop: TestClient, job: Str, body: Str, status: Int) {
   trial = shop.post("/jobs/{job}/radius", body)
