@@ -141,7 +141,14 @@ fn find_radius(caller: SignedIn<Text>, request: Request, id: Str, sent: Measurem
 
     // What was learned at the sheet's radius may have absorbed some of that radius's error.
     conditions = Conditions { ..bend.part.conditions, springback: bend.material.initial }
-    match Trial { conditions, depth: bend.depth, measured: sent.angle_deg }.find_percent() {
+    trial = Trial {
+      conditions,
+      highest_springback: bend.material.highest,
+      depth: bend.depth,
+      measured: sent.angle_deg,
+    }
+
+    match trial.find_percent() {
       :found(fit) => FitView {
         radius_percent: fit.percent,
         inside_radius_mm: fit.inside_radius,

@@ -1,7 +1,7 @@
 // The inside radius that a sheet takes in a V, and how a trial bend shows a material's percentage.
 import ./geometry { Setup }
 import ./solver { Conditions }
-import ./units { Angle, Degrees, Depth, Percent, Radius }
+import ./units { Angle, Degrees, Depth, Percent, Radius, Springback }
 
 // The same sheet and tooling, with the inside radius of a material that has this percentage.
 pub fn at_percent(setup: Setup, percent: Percent) -> Setup {
@@ -20,7 +20,12 @@ pub spec fn has_radius_for(setup: Setup, percent: Percent) -> Bool {
 }
 
 // A bend that was made at `depth` and then measured. Its conditions' inside radius is ignored.
-pub data Trial { conditions: Conditions, depth: Depth, measured: Angle }
+pub data Trial {
+  conditions: Conditions,
+  highest_springback: Springback,
+  depth: Depth,
+  measured: Angle,
+}
 
 // What a percentage predicts for a trial bend.
 pub data Fit { percent: Percent, inside_radius: Radius, predicted: Angle }
@@ -30,6 +35,15 @@ pub data Fit { percent: Percent, inside_radius: Radius, predicted: Angle }
 pub type Finding = found(Fit) | no_fit | punch_decides
 
 pub fn Trial.find_percent(self) -> Finding {
+  // A sheet that the die stopped gets no percentage, even if it was measured a tolerance too open.
+  claim if result is :found(_) {
+    every springback: Springback {
+      if springback <= @highest_springback {
+        @cleared_the_faces(@measured - @conditions.tolerance, springback)
+      }
+    }
+  }
+
   claim if result is :found(fit) {
     @is_best(fit)
       and @miss(fit) <= @conditions.tolerance
@@ -54,6 +68,12 @@ pub fn Trial.find_percent(self) -> Finding {
   if @miss(best) > @conditions.tolerance { return :no_fit }
   if best.inside_radius == @conditions.setup.punch_radius { return :punch_decides }
   :found(best)
+}
+
+// Whether a sheet that sprang back to this angle had been more open than the die's V under load.
+spec fn Trial.cleared_the_faces(self, angle: Degrees, springback: Springback) -> Bool {
+  (bend, sharpest_bend) = (18_000 - angle.units, 18_000 - @conditions.setup.die_angle.units)
+  bend * (9_000 + springback.units) < sharpest_bend * 9_000
 }
 
 // Whether no percentage comes nearer to the measured angle, and no smaller one comes as near.

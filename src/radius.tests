@@ -237,6 +237,28 @@ test "a trial that may have bottomed out is refused, but can still be measured" 
   })
 }
 
+test "no sheet that lay on both faces gets a percentage, whatever its die and springback"
+    with scenarios {
+  with_server(() => {
+    (ann, owner) = (open_shop("ann"), log_in("ann"))
+    for die in [30, 60, 88, 120] {
+      part = bracket("{die + 3},{die + 8}")
+        .replace(`"safe_depth_mm":8`, "\"angle_deg\":{die},\"safe_depth_mm\":40")
+      expect owner.put("/materials/S235", s235).status() == 200
+      job = new_sheet(ann, [part]).text_at("id")
+      for highest in [1.5, 3.0, 10.0] {
+        expect owner.put("/materials/S235", s235.replace(":3,", ":{highest},")).status() == 200
+        for springback in [0.5, 1.5, highest] {
+          opened = 180.0 - F64(180 - die) * 90.0 / (90.0 + springback)
+          for (bend, error) in [(0, -0.5), (0, 0.0), (0, 0.5), (1, 0.5)] {
+            expect ask_radius(ann, job, (opened + error).to_fixed(2), bend).status() == 409
+          }
+        }
+      }
+    }
+  })
+}
+
 // Sends this body as a measurement and as a trial, and expects the same refusal of both.
 fn expect_refused_alike(shop: TestClient, job: Str, body: Str, status: Int) {
   trial = shop.post("/jobs/{job}/radius", body)
@@ -266,7 +288,7 @@ test "a trial is refused wherever a measurement would be" with scenarios {
 
 test "the smallest percentage wins a tie" {
   // At this depth, 14.4% gives 117.00° and 14.5% gives 116.96°.
-  trial = Trial { conditions: usual, depth: 4.36, measured: 116.98 }
+  trial = Trial { conditions: usual, highest_springback: 3, depth: 4.36, measured: 116.98 }
   expect trial.fit_at(14.5)?.predicted == 116.96
   expect trial.find_percent() == :found(Fit { percent: 14.4, inside_radius: 2.304, predicted: 117 })
 }
@@ -282,7 +304,8 @@ test "a sheet that was bent at some percentage is explained by it, or by a small
   depth = RamTravel.units(setup.deepest_stroke(1000).depth.units * Int(share) / 255)
   measured = Conditions { ..conditions, setup }.predicted(depth)
   sent = Conditions { ..conditions, setup: Setup { ..conditions.setup, punch_radius } }
-  match Trial { conditions: sent, depth, measured }.find_percent() {
+  trial = Trial { conditions: sent, highest_springback: conditions.springback, depth, measured }
+  match trial.find_percent() {
     :found(fit) => expect fit.predicted == measured and fit.percent <= percent
     :punch_decides => {
       wrapped = Conditions { ..conditions, setup: Setup { ..setup, inside_radius: punch_radius } }
