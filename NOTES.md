@@ -27,6 +27,8 @@
     the punch, as it was before materials had a percentage.
 14. With an offset of 0, every depth and refusal is what it was before shops had an offset.
 15. Changing the offset never changes a sheet that I already have, or what measuring it teaches.
+16. A trial whose sheet lay on both faces of the die, with a springback within my bounds, never gets a
+    percentage.
 
 ## Other rules
 - A part has one thickness, one set of tools and one inside radius. One that needs a tool change is

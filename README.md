@@ -111,12 +111,19 @@ nothing, so put the material again with that percentage, which then serves all o
 The answer is the percentage whose predicted angle is nearest, or the smallest of those that tie. It
 leaves out any at which the sheet would have bottomed out or pinched, and ignores a radius that the
 part gave. It assumes the material's initial springback, so an error in that shifts the percentage. A
-trial is refused wherever a measurement would be, apart from the quota, and in two more cases:
+trial is refused wherever a measurement would be, apart from the quota, and then in these cases, in order:
 
 | 409 | Why |
 |-|-|
+| `too_sharp` | The sheet may have bottomed out. Try a more open bend |
 | `no_fit` | Even the nearest percentage misses by more than the sheet's tolerance |
 | `punch_decides` | The nearest has just the punch's radius. Try a sharper punch or a wider V |
+
+A sheet that lay on both faces of the V opens to 180 − (180 − die's angle) × 90 / (90 + springback),
+whatever its percentage. That's worked out with the material's present highest springback, and rounded
+to 0.01° with halves going up. A trial is `too_sharp` if its measured angle is no more than that plus
+its sheet's tolerance, which is 90.97 + 0.5 here. It can still be reported as a measurement. **This
+can't spot a sheet that pinched, or that touched only one face.**
 
 ## Routes
 
@@ -177,6 +184,9 @@ and its reply. **Nothing has been compared with a real press.**
   gets the same depths whatever has been learned at other radii.
 - Changing a shop's settings changes no sheet, material or springback, nor the travel that's looked up
   for a measurement or a trial. That their answers stay the same too is only tested.
+- A trial is `too_sharp` exactly when the rule above says so. One that gets a percentage was measured
+  more than the tolerance more open than a sheet that lay on both faces, at any springback up to the
+  highest.
 - A trial gets the percentage whose predicted angle is nearest, of all at which the sheet wouldn't have
   bottomed out or pinched, and the smallest in a tie. It's within the tolerance, and gives a radius
   larger than the punch's. `no_fit` and `punch_decides` are given only for the reasons in their table.
@@ -225,7 +235,7 @@ say that a job or a learned springback is deleted only when the shop asks.
 - That a measurement of a sharper bend is accepted and applied to its own setup, and that learning
   settles on the true springback.
 - That a trial is refused as a measurement would be, and is judged by its sheet's travel and tolerance
-  and the initial springback. That a percentage that's left out is kept.
+  and the material's initial and highest springbacks. That a percentage that's left out is kept.
 - That data from before the inside radius or the offset opens with nothing lost, and that 0% and an
   offset of 0 give the depths that they gave then.
 - That accepted jobs outlast crashes, disk faults and long waits for the workers, and that many

@@ -154,6 +154,10 @@ fn find_radius(caller: SignedIn<Text>, request: Request, id: Str, sent: Measurem
         inside_radius_mm: fit.inside_radius,
         predicted_deg: fit.predicted,
       }
+      :too_sharp => fail error.conflict(
+        "That sheet may have met the die's faces, so try a more open bend.",
+        code: "too_sharp",
+      )
       :no_fit => fail error.conflict("No percentage gives that angle.", code: "no_fit")
       :punch_decides => fail error.conflict(
         "That sheet wrapped the punch, so try a sharper punch or a wider V.",

@@ -30,9 +30,10 @@ pub data Trial {
 // What a percentage predicts for a trial bend.
 pub data Fit { percent: Percent, inside_radius: Radius, predicted: Angle }
 
+// - `too_sharp`: the sheet may have lain on the die's faces, where many percentages give one angle.
 // - `no_fit`: no percentage predicts the measured angle within the tolerance.
 // - `punch_decides`: the sheet wrapped the punch, which says nothing of its material.
-pub type Finding = found(Fit) | no_fit | punch_decides
+pub type Finding = found(Fit) | too_sharp | no_fit | punch_decides
 
 pub fn Trial.find_percent(self) -> Finding {
   // A sheet that the die stopped gets no percentage, even if it was measured a tolerance too open.
@@ -43,6 +44,8 @@ pub fn Trial.find_percent(self) -> Finding {
       }
     }
   }
+
+  claim (result is :too_sharp) == (@measured <= @angle_off_the_faces() + @conditions.tolerance)
 
   claim if result is :found(fit) {
     @is_best(fit)
@@ -64,10 +67,24 @@ pub fn Trial.find_percent(self) -> Finding {
     }
   }
 
+  if @measured <= @angle_off_the_faces() + @conditions.tolerance { return :too_sharp }
   best = @best_fit() else return :no_fit
   if @miss(best) > @conditions.tolerance { return :no_fit }
   if best.inside_radius == @conditions.setup.punch_radius { return :punch_decides }
   :found(best)
+}
+
+// The most open angle that a sheet springs back to, once it has lain on both faces of the V.
+fn Trial.angle_off_the_faces(self) -> Degrees {
+  // It's 180 - (180 - the die's angle) × 90 / (90 + the springback), with halves going up.
+  spec divisor = 9_000 + @highest_springback.units
+  spec exact = 18_000 * divisor - (18_000 - @conditions.setup.die_angle.units) * 9_000
+  claim -divisor < 2 * (result.units * divisor - exact) <= divisor
+
+  loaded_bend: Degrees = 180 - @conditions.setup.die_angle
+  kept_bend = loaded_bend.mul_div(9_000, 9_000 + @highest_springback.units, :half_down)
+    else panic("a bend is at most 180°")
+  180 - kept_bend
 }
 
 // Whether a sheet that sprang back to this angle had been more open than the die's V under load.

@@ -5,7 +5,7 @@ import ./scenes {
   ask_radius, bracket, expect_conflict, job_of, log_in, measure, open_shop, s235, sheet_of,
   submit_job, with_inside_radius, with_percent, with_server,
 }
-import ./units { RamTravel }
+import ./units { DieAngle, RamTravel }
 
 test "a radius is a share of the opening with halves going up, or the punch's if that's larger" {
   expect at_percent(v16, 16).inside_radius == 2.56
@@ -179,9 +179,7 @@ test "a trial bend shows the percentage, whatever has been learned, and changes 
     expect_conflict(ask_radius(ann, a, "120.06", bend: 1), "punch_decides")
     expect_conflict(ask_radius(ann, a, "120.56", bend: 1), "punch_decides")
     expect_conflict(ask_radius(ann, a, "120.57", bend: 1), "no_fit")
-
-    // A radius that gives this angle would have bottomed out first.
-    expect_conflict(ask_radius(ann, a, "82"), "no_fit")
+    expect_conflict(ask_radius(ann, a, "82"), "too_sharp")
     expect stored_rows().map(row => (row.table, row.key, row.value)) == saved
   })
 }
@@ -286,6 +284,27 @@ test "a trial is refused wherever a measurement would be" with scenarios {
   })
 }
 
+test "the angle off the die's faces is rounded with halves going up" {
+  // By hand, these are 90.968°, 93.75°, 95.625°, 0° and 173.333°.
+  cases: [(DieAngle, Springback, Degrees); 5] = [
+    (88, 3, 90.97),
+    (88, 6, 93.75),
+    (90, 6, 95.63),
+    (20, -10, 0),
+    (170, 45, 173.33),
+  ]
+  for (die_angle, highest_springback, angle) in cases {
+    conditions = Conditions { ..usual, setup: Setup { ..v16, die_angle } }
+    expect Trial { conditions, highest_springback, depth: 0, measured: 0 }.angle_off_the_faces()
+      == angle
+  }
+}
+
+test "a percentage at which the sheet would have bottomed out doesn't explain a trial" {
+  trial = Trial { conditions: usual, highest_springback: 3, depth: 6.92, measured: 92 }
+  expect trial.fit_at(6.8) is not none and trial.fit_at(16) is none
+}
+
 test "the smallest percentage wins a tie" {
   // At this depth, 14.4% gives 117.00° and 14.5% gives 116.96°.
   trial = Trial { conditions: usual, highest_springback: 3, depth: 4.36, measured: 116.98 }
@@ -310,6 +329,11 @@ test "a sheet that was bent at some percentage is explained by it, or by a small
     :punch_decides => {
       wrapped = Conditions { ..conditions, setup: Setup { ..setup, inside_radius: punch_radius } }
       expect wrapped.predicted(depth) == measured
+    }
+    :too_sharp => {
+      sharpest_bend = 180.0 - F64(setup.die_angle)
+      opened = 180.0 - sharpest_bend * 90.0 / (90.0 + F64(conditions.springback))
+      expect F64(measured - conditions.tolerance) < opened + 0.005_001
     }
     :no_fit => panic("its own percentage fits")
   }
