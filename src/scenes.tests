@@ -86,6 +86,11 @@ fn measurement(angle: Str, bend: Size) -> Text {
   "\{\"part\":0,\"bend\":{bend},\"angle_deg\":{angle}}"
 }
 
+// Forgets what was learned for a material, and returns the status.
+pub fn forget(shop: TestClient, material: Str = "S235") -> Int {
+  shop.delete("/materials/{material}/springback").status()
+}
+
 pub fn expect_conflict(reply: Reply, code: Str) {
   expect (reply.status(), reply.text_at("error")) == (409, code)
 }

@@ -1,8 +1,8 @@
 import tasks
 import server/scenarios { Reply, TestClient, kill, set_disk_fault, start }
 import ./scenes {
-  ask_radius, bracket, expect_conflict, measure, put_offset, s235, sheet_of, sign_up, submit_job,
-  with_percent, with_server,
+  ask_radius, bracket, create_key, expect_conflict, forget, measure, put_offset, s235, sheet_of,
+  sign_up, submit_job, with_key, with_percent, with_server,
 }
 
 test "a shop's tolerance is half a degree until it sets its own" with scenarios {
@@ -185,5 +185,44 @@ test "a sheet teaches the same, whatever the offset was or is now" with scenario
     expect_conflict(measure(ann, job, "179", bend: 1), "not_bent")
     expect measure(ann, job, "90.42").json_at("springback_deg") == "1.70"
     expect sheet_at(ann, "0", [bracket("90")]).json_at("parts.0.bends.0.depth_mm") == "6.26"
+  })
+}
+
+test "a shop can forget what a wrong offset taught, so that it isn't corrected twice"
+    with scenarios {
+  with_server(() => {
+    (ann, part) = (open_press(), bracket("90,120"))
+    b = sheet_at(ann, "0", [part])
+    reports = List.filled_by(5, _ => measure(ann, b.text_at("id"), "91.30"))
+    expect reports[4].json_at("springback_deg") == "2.76"
+    expect ann.put("/materials/S355", with_percent(s235, "16")).status() == 200
+    other = sheet_at(ann, "0", [part.replace("S235", "S355")]).text_at("id")
+    expect measure(ann, other, "90.42").json_at("springback_deg") == "1.70"
+
+    twice = sheet_at(ann, "0.1", [part])
+    expect twice.json_at("parts.0.bends.0")
+      == `{"target_deg":90.00,"refused":"bottoms_out","nearest_deg":90.87}`
+    expect twice.json_at("parts.0.bends.1.depth_mm") == "4.27"
+
+    expect [forget(with_key("ann", create_key(ann))), forget(sign_up("bo"))] == [401, 404]
+    expect forget(ann, "S275") == 404
+    expect ann.get("/materials/S235/springback").int_at("items.size") == 1
+    materials = ann.get("/materials").body
+    expect [forget(ann), forget(ann)] == [204, 204]
+
+    for _ in 0..2 {
+      expect ann.get("/materials/S235/springback").int_at("items.size") == 0
+      expect ann.get("/materials").body == materials
+      expect ann.get("/materials/S355/springback").json_at("items.0.springback_deg") == "1.70"
+      for sheet in [b, twice] {
+        expect ann.get("/jobs/{sheet.text_at("id")}").body == sheet.body
+      }
+
+      expect sheet_of(ann, submit_job(ann, [part])).json_at("parts.0.bends")
+        == `[{"target_deg":90.00,"depth_mm":6.34,"predicted_deg":90.02},`
+          + `{"target_deg":120.00,"depth_mm":4.21,"predicted_deg":120.06}]`
+      kill()
+      start([])
+    }
   })
 }
