@@ -1,7 +1,8 @@
 import tasks
-import server/scenarios { Reply, TestClient, kill, start }
+import server/scenarios { Reply, TestClient, kill, set_disk_fault, start }
 import ./scenes {
-  bracket, expect_conflict, log_in, measure, open_shop, sheet_of, steel, submit_job, with_server,
+  bracket, expect_conflict, forget, log_in, measure, open_shop, put_offset, sheet_of, sign_up,
+  steel, submit_job, with_inside_radius, with_percent, with_server,
 }
 
 // Returns the id of a job that's done, and whose first bend is predicted at 99.97°.
@@ -225,5 +226,81 @@ test "a new initial springback only affects setups that haven't been measured" w
 
     // The first step is taken from today's initial springback, even on a sheet from before it.
     expect measure(ann, sheets[2].text_at("id"), "0").json_at("springback_deg") == "2.25"
+  })
+}
+
+type Choice = first | second
+type PastEvent = report(material: Choice, bend: Choice, angle: Angle) | percent(Percent) | offset
+type Past = List<PastEvent> where it.size <= 8
+
+// Bo does all that Ann does, except for measuring S235.
+test "once a springback is forgotten, new sheets are those of a shop that never measured it" (
+  past: Past,
+) with scenarios {
+  with_server(() => {
+    (ann, bo) = (sign_up("ann"), sign_up("bo"))
+    (thick, other) = (bracket("100,120"), bracket("100,120").replace("S235", "S235J"))
+    parts = [thick, thick.replace(`ess_mm":2`, `ess_mm":1`), with_inside_radius(thick, "2"), other]
+    for shop in [ann, bo] {
+      for name in ["S235", "S235J"] { expect shop.put("/materials/{name}", steel).status() == 200 }
+    }
+
+    for event in past {
+      match event {
+        :report(:first, bend, angle) => for part in parts[..3] {
+          job = new_sheet(ann, part).text_at("id")
+          expect measure(ann, job, "{angle}", Int(bend)).status() == 200
+        }
+        :report(:second, bend, angle) => for shop in [ann, bo] {
+          job = new_sheet(shop, other).text_at("id")
+          expect measure(shop, job, "{angle}", Int(bend)).status() == 200
+        }
+        :percent(percent) => for shop in [ann, bo] {
+          expect shop.put("/materials/S235", with_percent(steel, "{percent}")).status() == 200
+        }
+        :offset => for shop in [ann, bo] { expect put_offset(shop, "0.1").status() == 200 }
+      }
+    }
+
+    expect forget(ann) == 204
+    sheets = [ann, bo].map(shop => sheet_of(shop, submit_job(shop, parts)).json_at("parts"))
+    expect sheets[0] == sheets[1]
+    expect ann.get("/materials/S235/springback").int_at("items.size") == 0
+  })
+}
+
+test "forgetting a springback leaves a queued job as it was sent" with scenarios {
+  with_server(() => {
+    (ann, owner) = (open_shop("ann"), log_in("ann"))
+    _ = measure(ann, solved_job(ann), "100.8")
+    set_disk_fault(:slow(200ms))
+    _ = tasks.map_index(40, _ => submit_job(ann, [bracket("135")]))
+    waiting = submit_job(ann, [bracket("100")])
+    expect forget(owner) == 204
+    expect ann.get("/jobs/{waiting}").text_at("status") == "queued"
+
+    set_disk_fault(:ok)
+    expect sheet_of(ann, waiting).json_at("parts.0.bends.0.depth_mm") == "6.02"
+  })
+}
+
+test "measurements that race a forgetting are either forgotten or start afresh" with scenarios {
+  with_server(() => {
+    (ann, owner) = (open_shop("ann"), log_in("ann"))
+    job = solved_job(ann)
+    _ = measure(ann, job, "0")
+    (_, status, _) = simulate(
+      only: [],
+      () => tasks.all(
+        () => measure(ann, job, "180"),
+        () => forget(owner),
+        () => measure(ann, job, "180"),
+      ),
+    )
+
+    expect status == 204
+    list = ann.get("/materials/S235/springback")
+    kept = if list.int_at("items.size") == 0 { 0 } else { list.int_at("items.0.measurements") }
+    expect springback_for(ann, bracket("100")) == ["1.50", "2.00", "2.50"][kept]
   })
 }
