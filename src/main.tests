@@ -9,7 +9,7 @@ import ./scenes {
 }
 
 fn named_part(name: Str) -> Text {
-  bracket("90,45").replace("bracket", name).replace("S235", "{name}-steel")
+  bracket("90,45,120").replace("bracket", name).replace("S235", "{name}-steel")
 }
 
 // If a test below can't make a route's request work, send that route one here.
@@ -21,7 +21,7 @@ fn set_up_shop(name: Str) -> Customer {
   (planner, old_key) = (with_key(name, create_key(owner)), create_key(owner))
   job = sheet_of(planner, submit_job(planner, [named_part(name)])).text_at("id")
   _ = measure(planner, job, "91")
-  _ = ask_radius(planner, job, "89.7")
+  _ = ask_radius(planner, job, "117", bend: 2)
   Customer {
     people: [owner, planner],
     leavers: [
