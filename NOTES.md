@@ -29,6 +29,8 @@
 15. Changing the offset never changes a sheet that I already have, or what measuring it teaches.
 16. A trial whose sheet lay on both faces of the die, with a springback within my bounds, never gets a
     percentage.
+17. Once I've forgotten a material's springback, its new jobs get the depths that they would if it had
+    never been measured.
 
 ## Other rules
 - A part has one thickness, one set of tools and one inside radius. One that needs a tool change is
@@ -60,7 +62,8 @@
   offset. A bend can't be measured (409) if it has no depth, if it's predicted to stay flat at 180°, or
   if the shop no longer has a material of its name. Those come before `too_slight`, which a slight bend
   gets even at the quota of springbacks, since it would add none.
-- An old sheet teaches whichever material now has its name, even one that was deleted and added again.
+- An old sheet teaches whichever material now has its name, even one that was deleted and added again,
+  or whose springback has been forgotten since.
 - A measurement moves the springback by half of its miss, which is how far it is from the angle that
   today's springback predicts for that travel. The step and the bounds then apply.
 - Tooling is known by its punch radius, V opening, V angle and shoulder radii, in either order. The

@@ -76,6 +76,16 @@ nearly flat bend's depth may be below zero. Measurements and trial bends go by t
 is their sheet's depth less their sheet's offset. Changing the offset changes no sheet and forgets no
 springback.
 
+**Don't report bends that were made while the offset was wrong,** even from an old sheet after you've
+put it right. They teach the ram's error as springback, and the right offset then corrects it twice. If
+some were reported, set the offset, and forget the springback of each material that they were made in:
+
+    api $OWNER DELETE /materials/S235/springback
+
+That forgets every thickness, tooling and radius of the material, and frees their share of the quota.
+New jobs start from its initial springback again. The material stays, and so do sheets and queued jobs,
+so send again any job that used the wrong springback. It answers 204 even if nothing was learned.
+
 **The safe depth limits both numbers,** the depth on the sheet and the real travel. With an offset of
 0.10 and a safe depth of 6.30, that right angle gets `past_safe_depth`, though it travels only 6.24.
 
@@ -135,6 +145,7 @@ can't spot a sheet that pinched, or that touched only one face.**
 | `GET /shop`, `PUT /shop` | To read | Its tolerance and ram offset, which start as `{"tolerance_deg": 0.5, "ram_offset_mm": 0}` |
 | `GET /materials`, `PUT` and `DELETE /materials/:name` | To read | Its materials |
 | `GET /materials/:name/springback` | Yes | What has been learned for each thickness, tooling and inside radius |
+| `DELETE /materials/:name/springback` | | Forgets all of that |
 | `POST /jobs`, `GET /jobs`, `GET` and `DELETE /jobs/:id` | Yes | Jobs, of up to 1,000 parts with 50 bends each |
 | `POST /jobs/:id/measurements` | Yes | One measured angle. `part` and `bend` count from 0 |
 | `POST /jobs/:id/radius` | Yes | The percentage that explains one measured angle. It changes nothing |
@@ -182,6 +193,8 @@ and its reply. **Nothing has been compared with a real press.**
 - Measuring a bend whose target is more open than 135° changes no setting, material, sheet or springback.
 - Any other measurement changes only springbacks, and only at its own sheet's inside radius. A new part
   gets the same depths whatever has been learned at other radii.
+- Forgetting a material's springback leaves it none, and changes no other springback, nor any setting,
+  material or sheet.
 - Changing a shop's settings changes no sheet, material or springback, nor the travel that's looked up
   for a measurement or a trial. That their answers stay the same too is only tested.
 - A trial is `too_sharp` exactly when the rule above says so. One that gets a percentage was measured
@@ -234,6 +247,7 @@ say that a job or a learned springback is deleted only when the shop asks.
   steps to a request and its JSON reply, including the word for each refusal.
 - That a measurement of a sharper bend is accepted and applied to its own setup, and that learning
   settles on the true springback.
+- That after forgetting, new sheets are those of a shop that never measured the material.
 - That a trial is refused as a measurement would be, and is judged by its sheet's travel and tolerance
   and the material's initial and highest springbacks. That a percentage that's left out is kept.
 - That data from before the inside radius or the offset opens with nothing lost, and that 0% and an

@@ -24,6 +24,8 @@ pub fn add_routes(edit router: http.Router<Text>) {
     group.read("POST /jobs/:id/radius", find_radius)
     group.read("GET /materials/:name/springback", list)
   })
+
+  router.write("DELETE /materials/:name/springback", forget_learned)
 }
 
 // `part` and `bend` are positions on the job's setup sheet, counted from 0.
@@ -177,5 +179,23 @@ fn list(caller: SignedIn<Text>, request: Request, name: Str, wanted: Wanted) -> 
     })
 
     Page { items: page.items, next: page.next }
+  })
+}
+
+fn forget_learned(caller: SignedIn<Text>, request: Request, name: Str) -> Response {
+  database.write(request, caller, (state, tx) => {
+    // All of this material's springbacks go, and nothing else changes.
+    claim identical(state, State { ..old state, learned: state.learned })
+    claim every key: (Text, Text, Setup) {
+      if succeeds and key.0 == tx.user_id and key.1 == name {
+        state.learned.row(key) is none
+      } else {
+        state.learned.row(key) == (old state).learned.row(key)
+      }
+    }
+
+    if not state.materials.has((tx.user_id, name)) { fail error.not_found() }
+    _ = state.learned.remove_range(:under((tx.user_id, name)))
+    http.empty(204)
   })
 }

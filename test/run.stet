@@ -17,6 +17,7 @@ data Fit is Json { predicted_deg: F64 }
 
 const most_parts = 1_000
 const most_bends = 50
+const most_springbacks = 10_000
 const backlog_jobs = 30
 const small_jobs = 9
 const crowd_shops = 300
@@ -177,8 +178,41 @@ fn check_little_memory() {
   _ = exec.stop(server, :kill, 0s)
 }
 
+// Fills the quota of springbacks, from jobs whose parts all have different dies.
+fn check_forgetting() {
+  server = start("forgetting")
+  shop = open_shop("measurer")
+  ids = List.filled_by(most_springbacks / most_parts + 1, job => {
+    parts = List.filled_by(most_parts, part => {
+      (v_opening_mm, shoulder_radii_mm) = (30 + part % 100, [job, 20 + part / 100])
+      die = Die { v_opening_mm, shoulder_radii_mm, safe_depth_mm: 100 }
+      NewPart { name: "", die, targets_deg: [120] }
+    })
+
+    sheet_of(shop, shop.post_json<Job>("/jobs", json.encode(NewJob { parts })).id).id
+  })
+
+  statuses = tasks.map_index(most_springbacks, max_tasks: 32, i => {
+    measure(shop, ids[i / most_parts], i % most_parts)
+  })
+
+  if statuses.any(status => status != 200) { panic("a measurement within the quota was refused") }
+  if measure(shop, ids[ids.size - 1], 0) != 409 { panic("the quota of springbacks isn't full") }
+  _ = shop.request("/materials/S235/springback", web.Request { method: "DELETE" })
+  if measure(shop, ids[ids.size - 1], 0) != 200 { panic("forgetting didn't free the quota") }
+  _ = exec.stop(server, :kill, 0s)
+}
+
+// Returns the reply's status.
+fn measure(shop: web.Client, id: Str, part: Int) -> Int {
+  body = json.object().put("part", part).put("bend", 0).put("angle_deg", 121).finish()
+  sent = shop.send("/jobs/{id}/measurements", web.Request { method: "POST", body: :json(body) })
+  Int(sent.status() else panic("a measurement got no reply"))
+}
+
 fn main() {
   check_one_backlog()
   check_many_backlogs()
   check_little_memory()
+  check_forgetting()
 }
