@@ -1,7 +1,8 @@
 import json
 import tasks
 import server/scenarios {
-  Reply, TestClient, anonymous, as_user, kill, power_loss, set_disk_fault, start, stored_rows, wait,
+  Reply, TestClient, anonymous, as_user, becomes_true, kill, power_loss, set_disk_fault, start,
+  stored_rows, wait,
 }
 import ./scenes {
   bracket, create_key, measure, open_shop, sheet_of, sign_up, submit_job, with_key, with_server,
@@ -184,5 +185,71 @@ test "whatever fails, a password changes together with its sessions and keys" wi
     if reply.end is :status(200) { expect is_changed }
     earlier = statuses([planner, owner]) + [try_login(old_password).status()]
     expect earlier == List.filled(3, if is_changed { 401 } else { 200 })
+  })
+}
+
+fn log_out_all(shop: TestClient) -> Reply { shop.post("/logout_all", "") }
+
+// Sends a wrong password ten times a second, without waiting for the replies.
+fn guess_for(time: Duration, thief: TestClient) {
+  tasks.each_index(time.ms() / 100, max_tasks: 1_000, i => {
+    _ = tasks.sleep(100ms * i)
+    _ = thief.post("/keys", `{"label":"thief","password":"a wrong password"}`)
+  })
+}
+
+test "a stolen session that keeps guessing can be ended, and the password then changed"
+    with scenarios {
+  set_time_limit(120s)
+  with_server(() => {
+    (planner, owner, thief) = (open_shop("acme"), scenes.log_in("acme"), scenes.log_in("acme"))
+    other_shop = [sign_up("bolt"), open_shop("cole")]
+    sheet = sheet_of(planner, submit_job(planner, [bracket("90")]))
+    _ = tasks.all(
+      () => guess_for(80s, thief),
+      () => {
+        _ = tasks.sleep(10s)
+        expect log_out_all(planner).status() == 401
+        expect log_out_all(owner).status() == 204
+        logged_out = Clock.monotonic()
+        expect statuses([planner, owner, thief]) == [401, 401, 401]
+
+        renewed = scenes.log_in("acme")
+        expect renewed.get("/jobs/{sheet.text_at("id")}").body == sheet.body
+        expect becomes_true(1m, () => change(renewed, old_password, new_password).status() == 200)
+        expect Clock.monotonic() - logged_out <= 1m
+      },
+    )
+
+    expect statuses(other_shop) == [200, 200]
+  })
+}
+
+test "logging out everywhere outlasts a restart, and keeps the password and the queued jobs"
+    with scenarios {
+  with_server(() => {
+    (planner, owner, spare) = (open_shop("acme"), scenes.log_in("acme"), scenes.log_in("acme"))
+    other_shop = [sign_up("bolt"), open_shop("cole")]
+    expect log_out_all(anonymous()).status() == 401
+
+    // Solving takes no time in a scene, so a slow disk keeps these jobs queued.
+    set_disk_fault(:slow(200ms))
+    jobs = tasks.map_index(20, _ => submit_job(planner, [bracket("90")]))
+    expect log_out_all(owner).status() == 204
+    renewed = scenes.log_in("acme")
+    expect renewed.get("/jobs").contains("queued")
+    set_disk_fault(:ok)
+
+    for _ in 0..2 {
+      expect statuses([planner, owner, spare]) == [401, 401, 401]
+      expect statuses([renewed, scenes.log_in("acme")] + other_shop) == [200, 200, 200, 200]
+      expect renewed.get("/keys").int_at("items.size") == 0
+      for job in jobs {
+        expect sheet_of(renewed, job).json_at("parts.0.bends.0.depth_mm") == "6.92"
+      }
+
+      power_loss()
+      start([])
+    }
   })
 }
