@@ -253,3 +253,78 @@ test "logging out everywhere outlasts a restart, and keeps the password and the 
     }
   })
 }
+
+type AccountStep = log_in | add_key | guess | restart | log_out_all(repeats_its_key: Bool)
+type AccountSteps = List<AccountStep> where it.size <= 12
+
+test "the sessions and keys that work are just those from since the last logging out everywhere" (
+  steps: AccountSteps,
+) with scenarios {
+  with_server(() => {
+    var owner = sign_up("acme"), live: List<TestClient> = [owner], ended = List<TestClient>()
+    for step in steps + [:log_out_all(true), :log_in, :log_out_all(true)] {
+      match step {
+        :log_in => live.push(scenes.log_in("acme"))
+        :add_key => {
+          wait(1m)  // for a try, if guesses have used them up
+          live.push(with_key("acme", create_key(owner)))
+        }
+        :guess => guess_for(1s, owner)
+        :restart => {
+          power_loss()
+          start([])
+        }
+        :log_out_all(repeats_its_key) => {
+          caller = if repeats_its_key { owner.with_header("idempotency-key", "k") } else { owner }
+          expect log_out_all(caller).status() == 204
+          ended += live
+          owner = scenes.log_in("acme")
+          live = [owner]
+        }
+      }
+
+      expect statuses(live).all(it => it == 200) and statuses(ended).all(it => it == 401)
+    }
+  })
+}
+
+test "a key or a password that races logging out everywhere doesn't keep its session's way in"
+    with scenarios {
+  with_server(() => {
+    (owner, thief) = (sign_up("acme"), scenes.log_in("acme"))
+    (logout, key, changed) = simulate(
+      only: [],
+      () => tasks.all(
+        () => log_out_all(owner),
+        () => create_key(thief),
+        () => change(thief, old_password, new_password),
+      ),
+    )
+
+    // Whichever is saved first ends the other's session.
+    expect [logout.status(), changed.status()] is [204, 401] | [401, 200]
+    expect statuses([owner, thief]) == [401, 401]
+    if key.status() == 201 { expect statuses([with_key("acme", key)]) == [401] }
+  })
+}
+
+test "whatever fails, logging out everywhere ends every session and key or none" with scenarios {
+  with_server(() => {
+    (planner, owner, spare) = (open_shop("acme"), scenes.log_in("acme"), scenes.log_in("acme"))
+    reply = simulate(() => log_out_all(owner))
+
+    earlier = statuses([planner, owner, spare])
+    expect earlier == [401, 401, 401]
+      or earlier == [200, 200, 200] and reply.end is not :status(204)
+    expect try_login(old_password).status() == 200
+  })
+}
+
+test "logging out everywhere gives a guesser no more tries" with scenarios {
+  with_server(() => {
+    owner = sign_up("acme")
+    guess_for(10s, owner)
+    expect log_out_all(owner).status() == 204
+    expect change(scenes.log_in("acme"), "a wrong password", new_password).status() == 429
+  })
+}
