@@ -31,6 +31,7 @@
     percentage.
 17. Once I've forgotten a material's springback, its new jobs get the depths that they would if it had
     never been measured.
+18. Once I've logged out everywhere, no earlier session or key gets into my shop.
 
 ## Other rules
 - A part has one thickness, one set of tools and one inside radius. One that needs a tool change is
@@ -87,7 +88,9 @@
   up would take, so it can't be the shop's name. It may be one that the shop has had before, and
   still ends every session and key. The shop keeps its data, and its queued jobs.
 - After several wrong passwords on `POST /password` and `POST /keys` together, a shop gets one try
-  every 30 s, and otherwise 429, whichever of its sessions sent them.
+  every 30 s, and otherwise 429, whichever of its sessions sent them. Logging out everywhere doesn't
+  reset that.
+- `POST /logout_all` ignores an `Idempotency-Key`, so each call ends the sessions and keys of its moment.
 - A shop may keep 100,000 parts, 1,000 materials and 10,000 learned springbacks. Past that it gets
   409, and nothing is deleted for it.
 - There's no quota for all shops together. A sheet grows when it's solved, so once the memory is full,

@@ -135,11 +135,22 @@ to 0.01° with halves going up. A trial is `too_sharp` if its measured angle is 
 its sheet's tolerance, which is 90.97 + 0.5 here. It can still be reported as a measurement. **This
 can't spot a sheet that pinched, or that touched only one face.**
 
+## If a session is stolen
+
+1. Send `POST /logout_all` from a session of your own, logging in first if you need to. It ends all of
+   the shop's sessions and keys, and wrong passwords never get it refused. The password, the data and
+   queued jobs stay.
+2. Log in again, and change the password. If the thief was guessing it, that may get 429 for up to 30 s.
+3. Check the tolerance, the offset, the materials and their springbacks, which the thief could have
+   changed. Send again any job whose sheet used a wrong one.
+4. Make a new key for the planning software.
+
 ## Routes
 
 | Route | Takes a key | What it does |
 |-|-|-|
 | `POST /join`, `/login`, `/logout` | | A shop's account and its sessions |
+| `POST /logout_all` | | Ends all of its sessions and keys, including the caller's. It takes no password |
 | `POST /password` | | Changes its password, given `password` and `new_password` |
 | `POST /keys`, `GET /keys`, `DELETE /keys/:id` | | Its API keys |
 | `GET /shop`, `PUT /shop` | To read | Its tolerance and ram offset, which start as `{"tolerance_deg": 0.5, "ram_offset_mm": 0}` |
@@ -259,5 +270,7 @@ say that a job or a learned springback is deleted only when the shop asks.
   no reply, log or file.
 - That a new password ends the old one and every earlier session and key, through races, crashes and
   restarts, and that the shop keeps its data and queued jobs.
+- That logging out everywhere ends every earlier session and key in the same way, even while one of
+  them is guessing the password.
 - That no reply shows one shop another's data, or depends on its tolerance, materials, jobs or
   measurements. How long a reply takes isn't covered.

@@ -11,6 +11,7 @@ import ./state { database }
 
 pub fn add_routes(edit router: http.Router<Text>) {
   router.write("POST /logout", log_out)
+  router.write("POST /logout_all", log_out_everywhere)
 
   // These hash a password, so they get a longer time limit.
   router.with(members.slow, group => {
@@ -38,6 +39,15 @@ fn log_in(_: Anyone<NoLimit>, request: Request) -> Response {
 
 fn log_out(caller: SignedIn<Text>, request: Request) -> Response {
   members.log_out(request, caller, database)
+}
+
+// This takes no password, since a stolen session can use up all of the shop's tries at that.
+fn log_out_everywhere(caller: SignedIn<Text>) {
+  // A `write` would answer a repeated idempotency key with 204, and leave the newer sessions alive.
+  database.change(caller, (_, tx) => {
+    tx.allow_when_full()
+    members.end_sessions(edit tx, caller.id, members.as_self(), database)
+  })
 }
 
 // This ends all of the shop's sessions and keys, and adds a new session's token to the reply.
