@@ -219,7 +219,7 @@ test "a job that needs minutes of the workers' time is solved in one try"
 // Runs a scene beside the real queues, and workers that solve each part by `solve`.
 fn with_workers(
   operator: Operator,
-  solve: concurrent fn(Part) -> Solution,
+  solve: concurrent fn(Part) -> Solution fails error.Error,
   scene: concurrent fn() fails error.Error,
 ) {
   _ = tasks.race(
@@ -339,4 +339,26 @@ test "at most 10,000 parts are in hand at once, however many shops are busy"
 fn solve_slowly(part: Part) -> Solution {
   _ = tasks.sleep(1s)
   Solution(part)
+}
+
+// A test's memory has no limit, so these workers fail instead, as they do when it's full.
+fn solve_without_room(_part: Part) -> Solution { fail error.other("it ran out of memory") }
+
+test "jobs that were stuck for ten minutes are solved within a minute of a restart"
+    with Solvers = new_solvers(), Fs, Disk, FileInfo, FileControl = FakeDisk.new() {
+  var opened = database.open()
+  operator = opened.operator()
+  with saved_state.Store = edit opened {
+    with_workers(operator, solve_without_room, () => {
+      send_jobs(operator, ["ann"], "batch", 1_000)
+      _ = tasks.sleep(10m)
+      expect not is_done("ann", "batch")
+    })
+
+    with_workers(
+      operator,
+      part => Solution(part),
+      () => { expect becomes_done("ann", "batch", 1m) },
+    )
+  }
 }
