@@ -1,5 +1,5 @@
 import error
-import system { FakeDisk }
+import system { FakeDisk, FakeEnv }
 import server/rules
 import server/scenarios { set_disk_fault, stored_rows, wait }
 import ./parts { Bend }
@@ -359,6 +359,51 @@ test "jobs that were stuck for ten minutes are solved within a minute of a resta
       operator,
       part => Solution(part),
       () => { expect becomes_done("ann", "batch", 1m) },
+    )
+  }
+}
+
+type Shortage = Int where 0 <= it <= 3_600  // in seconds
+
+test "every size of job is solved within a minute of there being room, however long that took" (
+  seconds: Shortage,
+) with Solvers = new_solvers(), Env = FakeEnv {}, Fs, Disk, FileInfo, FileControl = FakeDisk.new() {
+  set_time_limit(120s)
+  shops: List<Text> = ["ann", "bo"]
+  sizes = [1, 21, 201]
+  var opened = database.open()
+  operator = opened.operator()
+  with saved_state.Store = edit opened {
+    room_at = Clock.monotonic() + 1s * seconds
+    with_workers(
+      operator,
+      part => if Clock.monotonic() < room_at { solve_without_room(part) } else { Solution(part) },
+      () => {
+        for size in sizes { send_jobs(operator, shops, "{size}", size) }
+        _ = tasks.sleep(1s * seconds + 1m)
+        expect sizes.all(size => shops.all(shop => is_done(shop, "{size}")))
+      },
+    )
+  }
+}
+
+// Earlier builds used the library's usual waits, and each job's next try is saved with it.
+test "a job that an earlier build put off for minutes is solved within one of the upgrade" (
+  seconds: Shortage,
+) with Solvers = new_solvers(), Env = FakeEnv {}, Fs, Disk, FileInfo, FileControl = FakeDisk.new() {
+  var opened = database.open()
+  operator = opened.operator()
+  with saved_state.Store = edit opened {
+    send_jobs(operator, ["ann"], "repair", 1)
+    _ = tasks.race(
+      () => { _ = tasks.sleep(1s * seconds) },
+      () => SmallJobs {}.run_calls(database, :exact, _ => fail error.other("it ran out of memory")),
+    )
+
+    with_workers(
+      operator,
+      part => Solution(part),
+      () => { expect becomes_done("ann", "repair", 1m) },
     )
   }
 }
