@@ -94,4 +94,5 @@
 - A shop may keep 100,000 parts, 1,000 materials and 10,000 learned springbacks. Past that it gets
   409, and nothing is deleted for it.
 - There's no quota for all shops together. A sheet grows when it's solved, so once the memory is full,
-  accepted jobs stay queued until there's room.
+  accepted jobs stay queued until there's room. Solving resumes within a minute of that, whether it
+  came from a restart or from deleting jobs.

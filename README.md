@@ -13,6 +13,10 @@ It listens on `HOST` and `PORT` (127.0.0.1:8080), and keeps its data in the fold
 If it's called by a domain name, list that in `HOSTS`. All sheets are also kept in memory, so allow
 about 250 MB for each shop that fills its quota with the largest jobs.
 
+`STET_MEMORY` limits the memory, as in `STET_MEMORY=4G`. Without it, the limit is the container's or
+the machine's. Once three quarters of that is in use, new jobs are refused, and accepted ones stay
+queued. Restart with more, or delete jobs, and solving resumes within a minute.
+
 Older data is upgraded as the server starts. If it's from before shops had a ram offset, its shops,
 sheets and queued jobs get an offset of 0. If it's from before sheets had an inside radius, its
 materials get 0%, and its sheets and springbacks their punch's radius. **Copy `DATA` first, with the
@@ -265,6 +269,8 @@ say that a job or a learned springback is deleted only when the shop asks.
   offset of 0 give the depths that they gave then.
 - That accepted jobs outlast crashes, disk faults and long waits for the workers, and that many
   large jobs get solved in little memory, as long as their sheets fit.
+- That solving resumes within a minute of there being room. slow/full_memory.stet checks that on the
+  built server. It takes over ten minutes, so it's run by hand.
 - That a small job passes the backlogs of up to 300 shops, in simulation and on the built server.
 - Reading `JOIN_CODE` and the code that was sent, handing both to the check, and that the code is in
   no reply, log or file.

@@ -10,6 +10,7 @@ import tasks
 import server/http
 import server/jobs
 import server/private_rows { Private }
+import server/rules
 import server/saved_state { Operator, Tx }
 import server/work_queue
 import ./access { Viewer }
@@ -33,9 +34,12 @@ table job_size(part_count: Size) -> JobSize {
 }
 
 // A shop that sends many jobs doesn't take more of the places. A try has no time limit, since busy
-// shops stretch each other's jobs, and one that's cut off starts over.
+// shops stretch each other's jobs, and one that's cut off starts over. Tries fail while the
+// memory is full, so the longest wait between them is how long the server may idle once there's
+// room.
 fn pacing(size: JobSize) -> jobs.Options {
   jobs.Options {
+    waits: jobs.doubling(1s, 30s),
     max_concurrent: size.places,
     max_concurrent_per_owner: 2,
     give_up: :not_ever,
@@ -100,10 +104,21 @@ fn run_jobs(operator: Operator) {
 }
 
 fn run_queue<Q: jobs.Queue of JobKey>(queue: Q, size: JobSize, operator: Operator) {
+  retry_put_off_jobs(queue)
   queue.run(database, :exact, solve_job, options: pacing(size), save: (state, tx, key, solved) => {
     tx.act_for(operator, key.shop)
     save(edit state, tx, key.id, solved)
   })
+}
+
+// A job's next try is saved with it, and an earlier build may have put that ten minutes away. This
+// may itself run out of memory or disk, which mustn't keep the queue from running.
+fn retry_put_off_jobs<Q: jobs.Queue of JobKey>(queue: Q) {
+  tasks.isolated(
+    () => database.change(rules.no_caller(), (_, tx) => queue.retry_all_now(edit tx))
+  ) catch e {
+    Log.line("jobs that had failed keep the times of their next tries: {e}")
+  }
 }
 
 fn solve_job(job: jobs.Job<JobKey>) -> List<Solution> {

@@ -1,6 +1,5 @@
 import error
 import system { FakeDisk, FakeEnv }
-import server/rules
 import server/scenarios { set_disk_fault, stored_rows, wait }
 import ./parts { Bend }
 import ./samples { usual }
@@ -388,15 +387,13 @@ test "every size of job is solved within a minute of there being room, however l
 }
 
 // Earlier builds used the library's usual waits, and each job's next try is saved with it.
-test "a job that an earlier build put off for minutes is solved within one of the upgrade" (
-  seconds: Shortage,
-) with Solvers = new_solvers(), Env = FakeEnv {}, Fs, Disk, FileInfo, FileControl = FakeDisk.new() {
+fn expect_solved_after_upgrade(shortage: Duration) {
   var opened = database.open()
   operator = opened.operator()
   with saved_state.Store = edit opened {
     send_jobs(operator, ["ann"], "repair", 1)
     _ = tasks.race(
-      () => { _ = tasks.sleep(1s * seconds) },
+      () => { _ = tasks.sleep(shortage) },
       () => SmallJobs {}.run_calls(database, :exact, _ => fail error.other("it ran out of memory")),
     )
 
@@ -406,4 +403,16 @@ test "a job that an earlier build put off for minutes is solved within one of th
       () => { expect becomes_done("ann", "repair", 1m) },
     )
   }
+}
+
+test "a job that an earlier build put off for minutes is solved within one of the upgrade" (
+  seconds: Shortage,
+) with Solvers = new_solvers(), Env = FakeEnv {}, Fs, Disk, FileInfo, FileControl = FakeDisk.new() {
+  set_time_limit(120s)
+  expect_solved_after_upgrade(1s * seconds)
+}
+
+test "an upgrade doesn't wait for a job that was just put off by 64 s, or by ten minutes"
+    with Solvers = new_solvers(), Fs, Disk, FileInfo, FileControl = FakeDisk.new() {
+  expect_solved_after_upgrade(each(64s, 1_024s))
 }
