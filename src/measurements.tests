@@ -1,7 +1,7 @@
 import tasks
 import server/scenarios { Reply, TestClient, kill, set_disk_fault, start }
 import ./scenes {
-  bracket, expect_conflict, forget, log_in, measure, open_shop, put_offset, sheet_of, sign_up,
+  bracket, expect_conflict, forget, log_in, measure, open_shop, put_offset, s235, sheet_of, sign_up,
   steel, submit_job, with_inside_radius, with_percent, with_server,
 }
 
@@ -302,5 +302,31 @@ test "measurements that race a forgetting are either forgotten or start afresh" 
     list = ann.get("/materials/S235/springback")
     kept = if list.int_at("items.size") == 0 { 0 } else { list.int_at("items.0.measurements") }
     expect springback_for(ann, bracket("100")) == ["1.50", "2.00", "2.50"][kept]
+  })
+}
+
+fn standing(reply: Reply, at: Str = "") -> (Text, Text) {
+  (reply.json_at("{at}springback_deg"), reply.json_at("{at}at_bound"))
+}
+
+test "a springback that's held at a bound says so, until the bound is moved" with scenarios {
+  with_server(() => {
+    (ann, material) = (sign_up("ann"), with_percent(s235, "16"))
+    expect ann.put("/materials/S235", material).status() == 200
+    expect put_offset(ann, "0.1").status() == 200
+    job = new_sheet(ann, bracket("90,120")).text_at("id")
+    _ = measure(ann, job, "91.3")
+    expect forget(ann) == 204
+
+    rising = List.filled_by(3, _ => measure(ann, job, "99"))
+    expect rising[0].int_at("measurements") == 1
+    expect rising.map(it => standing(it))
+      == [("2.00", "false"), ("2.50", "false"), ("3.00", "true")]
+    expect standing(ann.get("/materials/S235/springback"), "items.0.") == ("3.00", "true")
+
+    expect ann.put("/materials/S235", material.replace(":3,", ":5,")).status() == 200
+    expect standing(ann.get("/materials/S235/springback"), "items.0.") == ("3.00", "false")
+    falling = List.filled_by(5, _ => standing(measure(ann, job, "80")))
+    expect falling[3..] == [("1.00", "false"), ("0.50", "true")]
   })
 }

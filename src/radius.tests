@@ -231,7 +231,8 @@ test "a trial that may have bottomed out is refused, but can still be measured" 
     expect ask_radius(ann, a, "90.51", bend: 1).json_at("radius_percent") == "19.1"
 
     set_percent("0")
-    expect learned(measure(ann, a, "89.51")) == ["1.000", "1.27", "1"]
+    measured = measure(ann, a, "89.51")
+    expect learned(measured) == ["1.000", "1.27", "1"] and measured.json_at("at_bound") == "false"
   })
 }
 
