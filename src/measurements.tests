@@ -4,6 +4,7 @@ import ./scenes {
   bracket, expect_conflict, forget, log_in, measure, open_shop, put_offset, s235, sheet_of, sign_up,
   steel, submit_job, with_inside_radius, with_percent, with_server,
 }
+import ./units { Degrees }
 
 // Returns the id of a job that's done, and whose first bend is predicted at 99.97°.
 fn solved_job(shop: TestClient) -> Text {
@@ -328,5 +329,49 @@ test "a springback that's held at a bound says so, until the bound is moved" wit
     expect standing(ann.get("/materials/S235/springback"), "items.0.") == ("3.00", "false")
     falling = List.filled_by(5, _ => standing(measure(ann, job, "80")))
     expect falling[3..] == [("1.00", "false"), ("0.50", "true")]
+  })
+}
+
+// There are few springbacks, so that bounds often meet each other and what was learned.
+type Halves = Int where -2 <= it <= 4
+type BoundStep = report(setup: Choice, is_too_open: Bool) | put(Halves, Halves, Halves)
+type BoundSteps = List<BoundStep> where it.size <= 12
+
+fn expect_flag(reply: Reply, at: Str, bounds: [Springback; 2]) {
+  (springback, at_bound) = standing(reply, at)
+  expect at_bound == "{bounds.any(bound => "{bound}" == springback)}"
+}
+
+test "each reply and entry is at a bound just when it equals today's lowest or highest" (
+  steps: BoundSteps,
+) with scenarios {
+  with_server(() => {
+    (ann, owner) = (open_shop("ann"), log_in("ann"))
+    parts = [bracket("120"), with_inside_radius(bracket("120"), "2")]
+    jobs = parts.map(part => new_sheet(ann, part).text_at("id"))
+    var bounds: [Springback; 2] = [1, 3]
+    for step in [BoundStep.report(:first, false)] + steps {
+      match step {
+        :report(setup, is_too_open) => {
+          angle = if is_too_open { "130" } else { "110" }
+          expect_flag(measure(ann, jobs[Int(setup)], angle), "", bounds)
+        }
+        :put(a, b, c) => {
+          drawn = [a, b, c].sorted().map(halves => Degrees.units(50 * halves))
+          material = Material {
+            lowest: drawn[0],
+            initial: drawn[1],
+            highest: drawn[2],
+            max_step: 0.5,
+          }
+
+          expect owner.put("/materials/S235", json.encode(material)).status() == 200
+          bounds = [material.lowest, material.highest]
+        }
+      }
+
+      list = ann.get("/materials/S235/springback")
+      for i in 0..list.int_at("items.size") { expect_flag(list, "items.{i}.", bounds) }
+    }
   })
 }
