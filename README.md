@@ -64,6 +64,10 @@ Only a bend whose target is 135° or sharper teaches. A more open one has too li
 measure, so reporting it gets 409 `too_slight` and changes nothing, whatever the angle was. It still
 gets its depth from what sharper bends have taught.
 
+A measurement's reply, and each entry in the list of springbacks, has `at_bound`. It's true exactly when
+that springback equals the material's present lowest or highest. If bends keep missing while it's true,
+learning can go no further. Check the offset and the percentage, and if they're right, widen the bounds.
+
 ## The ram's offset
 
 If a press doesn't stop at the depth that it's set to, give the difference once, as `ram_offset_mm`.
@@ -262,6 +266,7 @@ say that a job or a learned springback is deleted only when the shop asks.
   steps to a request and its JSON reply, including the word for each refusal.
 - That a measurement of a sharper bend is accepted and applied to its own setup, and that learning
   settles on the true springback.
+- That `at_bound` is true just at the material's present bounds.
 - That after forgetting, new sheets are those of a shop that never measured the material.
 - That a trial is refused as a measurement would be, and is judged by its sheet's travel and tolerance
   and the material's initial and highest springbacks. That a percentage that's left out is kept.

@@ -40,9 +40,10 @@ data LearnedView is Json {
   die_angle_deg: DieAngle,
   springback_deg: Springback,
   measurements: Int,
+  at_bound: Bool,
 }
 
-fn learned_view(setup: Setup, learned: Learned) -> LearnedView {
+fn learned_view(material: Material, setup: Setup, learned: Learned) -> LearnedView {
   LearnedView {
     thickness_mm: setup.thickness,
     punch_radius_mm: setup.punch_radius,
@@ -52,6 +53,7 @@ fn learned_view(setup: Setup, learned: Learned) -> LearnedView {
     die_angle_deg: setup.die_angle,
     springback_deg: learned.springback,
     measurements: learned.measurements,
+    at_bound: learned.springback == material.lowest or learned.springback == material.highest,
   }
 }
 
@@ -121,7 +123,7 @@ fn record(caller: SignedIn<Text>, request: Request, id: Str, sent: Measurement) 
 
     key = viewer.learned_key(part.material, part.conditions.setup)
     state.learned.put(key, Private(tx.user_id, learned))
-    http.json_of(200, learned_view(key.2, learned))
+    http.json_of(200, learned_view(material, key.2, learned))
   })
 }
 
@@ -172,10 +174,10 @@ fn find_radius(caller: SignedIn<Text>, request: Request, id: Str, sent: Measurem
 fn list(caller: SignedIn<Text>, request: Request, name: Str, wanted: Wanted) -> Page<LearnedView> {
   database.read(request, state => {
     viewer = access.viewer_for(caller)
-    _ = error.found(viewer.material(state, name))
+    material = error.found(viewer.material(state, name))
     rows = state.learned.all().under((viewer.shop_id(), name))
     page = rows.page(wanted.from, wanted.limit, ((_, _, setup), stored) => {
-      learned_view(setup, viewer.open(stored))
+      learned_view(material, setup, viewer.open(stored))
     })
 
     Page { items: page.items, next: page.next }

@@ -28,7 +28,7 @@ test "old sheets and springbacks are kept, and an old queued job is solved" with
     expect ann.get("/materials/S235/springback").json_at("items")
       == `[{"thickness_mm":2.000,"punch_radius_mm":1.000,"inside_radius_mm":1.000,`
         + `"v_opening_mm":16.000,"shoulder_radii_mm":[1.500,1.500],"die_angle_deg":88.00,`
-        + `"springback_deg":1.20,"measurements":1}]`
+        + `"springback_deg":1.20,"measurements":1,"at_bound":false}]`
 
     expect ann.get("/jobs/{measured_job}").json_at("parts.0.bends")
       == `[{"target_deg":90.00,"depth_mm":6.92,"predicted_deg":89.97},`
