@@ -1,10 +1,7 @@
 # Notes
 
 ## Open questions
-- May the number on a sheet pass the die's safe depth, if the ram stops short? The offset's ticket says
-  that a depth is the travel plus the offset, but SPEC.md and rule 2 say that no depth passes the safe
-  depth. The rule was kept, so a bend whose travel is safe is still refused if the sum isn't. If the
-  safe depth should limit only the real travel, rules 2 and 12 and SPEC.md need to say so.
+None.
 
 ## Rules that must always hold
 1. A depth on my setup sheet gives a predicted angle, after springback, within my tolerance of the
