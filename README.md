@@ -219,8 +219,8 @@ and its reply. **Nothing has been compared with a real press.**
 - A trial is `too_sharp` exactly when the rule above says so. One that gets a percentage was measured
   more than the tolerance more open than a sheet that lay on both faces, at any springback up to the
   highest.
-- A trial gets the percentage whose predicted angle is nearest, of all at which the sheet wouldn't have
-  bottomed out or pinched, and the smallest in a tie. It's within the tolerance, and gives a radius
+- A trial's percentage is the one whose predicted angle is nearest, of all at which the sheet wouldn't
+  have bottomed out or pinched, and the smallest in a tie. It's within the tolerance, and gives a radius
   larger than the punch's. `no_fit` and `punch_decides` are given only for the reasons in their table.
 
 **Proved of the saved data,** for every route and background job, including any that's added later:
