@@ -1,50 +1,41 @@
 # Notes
 
-## Open questions
-None.
-
 ## Rules that must always hold
-1. A depth on my setup sheet gives a predicted angle, after springback, within my tolerance of the
-   target.
-2. A depth is a whole number of hundredths of a millimetre, and never past my die's safe depth. Nor is
-   the ram's real travel, which is that depth less its sheet's offset.
-3. If my tooling can't reach a target, I'm told the nearest angle that it can reach, and get no depth.
-4. A learned springback stays within the bounds that I set for the material, and one measurement
+1. A depth on my setup sheet is a whole number of hundredths of a millimetre. At the inside radius that
+   its sheet shows, it gives a predicted angle, after springback, within my tolerance of the target, and
+   stops before the sheet bottoms out or pinches. Neither it nor its travel is past my die's safe depth.
+2. If my tooling can't reach a target, I'm told the nearest angle that it can reach, and get no depth.
+3. A learned springback stays within the bounds that I set for the material, and one measurement
    moves it by no more than the step that I allow.
-5. A job that was accepted gets its setup sheet, even if the server crashes.
-6. Another shop's backlog doesn't hold up my one-piece job.
-7. No other shop can see or change my jobs, my settings or what was learned from my measurements.
-8. No measurement of a bend whose target is more open than 135° changes any depth that I'm given.
-9. While a join code is set, nobody gets an account without it.
-10. Once I've changed my password, no earlier password, session or key gets into my shop.
-11. What's measured at one inside radius never changes a depth at another.
-12. At the inside radius that its sheet shows, every depth is within my tolerance and safe depth, and
-    stops before the sheet bottoms out or pinches.
-13. With 0%, no radius on the part and no offset, every depth and refusal is that of a sheet that wraps
-    the punch, as it was before materials had a percentage.
-14. With an offset of 0, every depth and refusal is what it was before shops had an offset.
-15. Changing the offset never changes a sheet that I already have, or what measuring it teaches.
-16. A trial whose sheet lay on both faces of the die, with a springback within my bounds, never gets a
-    percentage.
-17. Once I've forgotten a material's springback, its new jobs get the depths that they would if it had
-    never been measured.
-18. Once I've logged out everywhere, no earlier session or key gets into my shop.
+4. A measurement changes no depth at another inside radius, and none at all if its bend's target is more
+   open than 135°.
+5. Once I've forgotten a material's springback, its new jobs get the depths that they would if it had
+   never been measured.
+6. Changing the offset never changes a sheet that I already have, or what measuring it teaches.
+7. A trial whose sheet lay on both faces of the die, with a springback within my bounds, never gets a
+   percentage.
+8. A job that was accepted gets its setup sheet, even if the server crashes.
+9. Another shop's backlog doesn't hold up my one-piece job.
+10. No other shop can see or change my jobs, my settings or what was learned from my measurements.
+11. While a join code is set, nobody gets an account without it.
+12. Once I've logged out everywhere or changed my password, no earlier session or key gets into my shop.
+    Nor does a password that I've replaced.
 
 ## Other rules
-- A part has one thickness, one set of tools and one inside radius. One that needs a tool change is
-  sent as two.
-- A percentage of the V opening is rounded to the nearest thousandth of a millimetre, with halves
-  going up. A radius that a part gives is used even if the percentage would give a larger one.
+### Numbers and names
+- A number with too many places is refused, and not rounded. Sizes take three, depths and angles
+  take two, and a percentage takes one. src/units.stet has their ranges. A shoulder's radius can't be
+  larger than the V opening.
 - `radius_percent`, `inside_radius_mm` and `ram_offset_mm` may be left out, but like other fields can't
   be null (400). Any size, angle or offset may be sent in quotes, and has the same limits.
-- Each part gives its die's safe depth, and a die is 88° unless it says otherwise.
-- A target past the deepest stroke is refused, however little it misses by. On an 88° die, a
-  springback of 2° is enough to refuse a right angle, with 90.06° as the nearest.
-- With a positive offset, a bend whose depth would pass the safe depth gets `past_safe_depth`. A
-  refusal is always that of a die with that much less safe depth, so that its nearest angle can be
-  set. A negative offset changes no refusal.
-- If the offset is more than the whole safe depth, the punch can't reach the sheet. Every bend is then
-  refused with 180° as the nearest, and a target of 180° gets the safe depth itself.
+- No material is built in. A material's name has 1 to 64 bytes and no slash, and its case matters.
+- A springback may be negative, down to -10°, for a press that bends further than predicted.
+
+### Jobs and sheets
+- A part has one thickness, one set of tools and one inside radius. One that needs a tool change is
+  sent as two. Each part gives its die's safe depth, and a die is 88° unless it says otherwise.
+- A percentage of the V opening is rounded to the nearest thousandth of a millimetre, with halves
+  going up. A radius that a part gives is used even if the percentage would give a larger one.
 - A job uses the tolerance, the offset, the percentage and the springback of the moment when it was
   sent, and its sheet never changes. To use what has been learned since, send it again.
 - Jobs of up to 20 parts, of up to 200 and of more wait in three separate lines, so a job may pass a
@@ -53,43 +44,38 @@ None.
   part that's invalid (400) or has an unknown material (422) refuses the whole job.
 - A sheet's angles are rounded to 0.01°, and the tolerance applies to the rounded angle. A refusal's
   nearest angle is rounded up at the deepest stroke, so that asking for it always gets a depth.
-- A number with too many places is refused, and not rounded. Sizes take three, depths and angles
-  take two, and a percentage takes one. src/units.stet has their ranges. A shoulder's radius can't be
-  larger than the V opening.
-- A measurement or a trial is taken to be of a bend made at its sheet's depth, by a ram with its sheet's
-  offset. A bend can't be measured (409) if it has no depth, if it's predicted to stay flat at 180°, or
-  if the shop no longer has a material of its name. Those come before `too_slight`, which a slight bend
-  gets even at the quota of springbacks, since it would add none.
+- A target past the deepest stroke is refused, however little it misses by.
+- With a positive offset, a refusal is always that of a die with that much less safe depth, so that its
+  nearest angle can be set. A negative offset changes no refusal.
+- If the offset is more than the whole safe depth, the punch can't reach the sheet. Every bend is then
+  refused with 180° as the nearest, and a target of 180° gets the safe depth itself.
+
+### Measurements and trials
+- A bend can't be measured (409) if it has no depth, if the shop no longer has a material of its name, or
+  if it's predicted to stay flat at 180°. Those come before `too_slight`, which a slight bend gets even
+  at the quota of springbacks, since it would add none.
 - An old sheet teaches whichever material now has its name, even one that was deleted and added again,
   or whose springback has been forgotten since.
 - A measurement moves the springback by half of its miss, which is how far it is from the angle that
   today's springback predicts for that travel. The step and the bounds then apply.
 - Tooling is known by its punch radius, V opening, V angle and shoulder radii, in either order. The
   safe depth isn't part of it.
-- Each inside radius has its own springback, which starts from the initial one. It's the same
-  springback whether the radius came from the punch, the percentage or the part. Bounds, deleting and
-  the quota cover every radius.
-- Finding a percentage refuses whatever measuring that bend would, except at the quota. It judges by
-  the sheet's own tolerance and today's initial springback, whatever has been learned. It saves
-  nothing, so it ignores an `Idempotency-Key`.
-- Each shop sets its own materials, with their bounds and step. None are built in.
-- A springback may be negative, down to -10°, for a press that bends further than predicted.
+- An inside radius has the same springback whether it came from the punch, the percentage or the part.
+  Bounds, deleting and the quota cover every radius.
 - Narrowing a material's bounds pulls what was learned inside them at once, even by more than a
   step. A new initial springback only affects setups that haven't been measured.
 - Deleting a material forgets what was learned for it. Deleting a job doesn't.
-- A material's name has 1 to 64 bytes and no slash, and its case matters.
-- With no `JOIN_CODE`, anyone who can reach the server can sign up a shop. With one, a sign-up that
-  lacks it gets 403 before its name or password is looked at.
+- A trial saves nothing, so it ignores an `Idempotency-Key`.
+
+### Accounts and quotas
+- A sign-up that lacks the join code gets 403 before its name or password is looked at.
 - A key gets 401 on a route that needs a session.
-- Changing a password takes a session and the old password. The new one has to be one that signing
-  up would take, so it can't be the shop's name. It may be one that the shop has had before, and
-  still ends every session and key. The shop keeps its data, and its queued jobs.
+- A new password has to be one that signing up would take, so it can't be the shop's name. It may be one
+  that the shop has had before, and still ends every session and key. The shop keeps its data, and its
+  queued jobs.
 - After several wrong passwords on `POST /password` and `POST /keys` together, a shop gets one try
   every 30 s, and otherwise 429, whichever of its sessions sent them. Logging out everywhere doesn't
   reset that.
 - `POST /logout_all` ignores an `Idempotency-Key`, so each call ends the sessions and keys of its moment.
 - A shop may keep 100,000 parts, 1,000 materials and 10,000 learned springbacks. Past that it gets
-  409, and nothing is deleted for it.
-- There's no quota for all shops together. A sheet grows when it's solved, so once the memory is full,
-  accepted jobs stay queued until there's room. Solving resumes within a minute of that, whether it
-  came from a restart or from deleting jobs.
+  409, and nothing is deleted for it. There's no quota for all shops together.
