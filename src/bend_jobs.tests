@@ -4,7 +4,7 @@ import ./scenes { bracket, job_of, open_shop, submit_job, with_server }
 test "a job is kept with its parts in order, until it's deleted" with scenarios {
   with_server(() => {
     ann = open_shop("ann")
-    id = submit_job(ann, List.filled_by(12, i => bracket("90").replace("bracket", "part {i}")))
+    id = submit_job(ann, List.filled_by(12, i => bracket("90", name: "part {i}")))
     later = submit_job(ann, [bracket("135")])
 
     kill()
@@ -23,7 +23,7 @@ test "a job is kept with its parts in order, until it's deleted" with scenarios 
 test "a job with an unknown material is refused whole, and names the part" with scenarios {
   with_server(() => {
     ann = open_shop("ann")
-    reply = ann.post("/jobs", job_of([bracket("90"), bracket("90").replace("S235", "brass")]))
+    reply = ann.post("/jobs", job_of([bracket("90"), bracket("90", material: "brass")]))
     expect reply.status() == 422 and reply.text_at("error") == "unknown_material"
     expect reply.text_at("field") == "parts[1].material"
     expect stored_rows("parts").is_empty()
@@ -38,10 +38,10 @@ test "a part that makes no sense is refused" with scenarios {
       [bracket("")],
       [bracket("180.01")],
       [bracket("90,".repeat(50) + "90")],
-      [bracket("90").replace(`"thickness_mm":2`, `"thickness_mm":0`)],
-      [bracket("90").replace("[1.5,1.5]", "[1.5,16.5]")],
-      [bracket("90").replace(`,"safe_depth_mm":8`, "")],
-      [bracket("90").replace(`"safe_depth_mm":8`, `"safe_depth_mm":7.995`)],
+      [bracket("90", thickness: "0")],
+      [bracket("90", shoulders: "1.5,16.5")],
+      [bracket("90", safe_depth: none)],
+      [bracket("90", safe_depth: "7.995")],
     ] {
       expect ann.post("/jobs", job_of(parts)).status() == 400
     }

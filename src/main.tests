@@ -8,9 +8,7 @@ import ./scenes {
   with_key, with_server,
 }
 
-fn named_part(name: Str) -> Text {
-  bracket("90,45,120").replace("bracket", name).replace("S235", "{name}-steel")
-}
+fn named_part(name: Str) -> Text { bracket("90,45,120", name, material: "{name}-steel") }
 
 // If a test below can't make a route's request work, send that route one here.
 fn set_up_shop(name: Str) -> Customer {

@@ -2,7 +2,7 @@ import tasks
 import server/scenarios { Reply, TestClient, kill, set_disk_fault, start }
 import ./scenes {
   bracket, expect_conflict, forget, log_in, measure, open_shop, put_offset, s235, sheet_of, sign_up,
-  steel, submit_job, with_inside_radius, with_percent, with_server,
+  steel, submit_job, with_percent, with_server,
 }
 import ./units { Degrees }
 
@@ -35,23 +35,27 @@ test "springback is learned for one shop, material, thickness and tooling" with 
   with_server(() => {
     (ann, bo) = (open_shop("ann"), open_shop("bo"))
     _ = log_in("ann").put("/materials/S355", steel)
-    part = bracket("100").replace("[1.5,1.5]", "[1,2]")
+    part = bracket("100", shoulders: "1,2")
     _ = measure(ann, new_sheet(ann, part).text_at("id"), "170")
 
-    for (was, now) in [("100", "120"), ("[1,2]", "[2,1]"), (`depth_mm":8`, `depth_mm":7`)] {
-      expect springback_for(ann, part.replace(was, now)) == "2.00"
+    for same_setup in [
+      bracket("120", shoulders: "1,2"),
+      bracket("100", shoulders: "2,1"),
+      bracket("100", shoulders: "1,2", safe_depth: "7"),
+    ] {
+      expect springback_for(ann, same_setup) == "2.00"
     }
 
     expect springback_for(bo, part) == "1.50"
-    for (was, now) in [
-      ("S235", "S355"),
-      (`thickness_mm":2`, `thickness_mm":2.001`),
-      (`radius_mm":1`, `radius_mm":0.8`),
-      (`opening_mm":16`, `opening_mm":12`),
-      (`opening_mm":16`, `opening_mm":16,"angle_deg":86`),
-      ("[1,2]", "[2,2]"),
+    for other_setup in [
+      bracket("100", material: "S355", shoulders: "1,2"),
+      bracket("100", thickness: "2.001", shoulders: "1,2"),
+      bracket("100", punch_radius: "0.8", shoulders: "1,2"),
+      bracket("100", v_opening: "12", shoulders: "1,2"),
+      bracket("100", shoulders: "1,2", die_angle: "86"),
+      bracket("100", shoulders: "2,2"),
     ] {
-      expect springback_for(ann, part.replace(was, now)) == "1.50"
+      expect springback_for(ann, other_setup) == "1.50"
     }
   })
 }
@@ -157,7 +161,7 @@ test "only a target of 135° or sharper teaches, and other refusals come first" 
 test "a slight bend that was refused a depth gets no_depth" with scenarios {
   with_server(() => {
     ann = open_shop("ann")
-    shallow = bracket("150").replace(`"safe_depth_mm":8`, `"safe_depth_mm":1`)
+    shallow = bracket("150", safe_depth: "1")
     expect_conflict(measure(ann, new_sheet(ann, shallow).text_at("id"), "150"), "no_depth")
   })
 }
@@ -194,8 +198,8 @@ test "a higher lower bound pulls up each setup below it, and leaves the rest alo
   with_server(() => {
     (ann, owner) = (open_shop("ann"), log_in("ann"))
     _ = owner.put("/materials/S235J", steel)
-    parts = ["1", "2", "3"].map(size => bracket("100").replace(`ess_mm":2`, "ess_mm\":{size}"))
-    other_material = bracket("100").replace("S235", "S235J")
+    parts = ["1", "2", "3"].map(thickness => bracket("100", thickness: thickness))
+    other_material = bracket("100", material: "S235J")
     for (part, angle) in [
       (parts[0], "0"),
       (parts[1], "180"),
@@ -215,7 +219,7 @@ test "a higher lower bound pulls up each setup below it, and leaves the rest alo
 test "a new initial springback only affects setups that haven't been measured" with scenarios {
   with_server(() => {
     (ann, owner) = (open_shop("ann"), log_in("ann"))
-    parts = ["1", "2", "3"].map(size => bracket("100").replace(`ess_mm":2`, "ess_mm\":{size}"))
+    parts = ["1", "2", "3"].map(thickness => bracket("100", thickness: thickness))
     sheets = parts.map(part => new_sheet(ann, part))
     expect measure(ann, sheets[0].text_at("id"), "180").json_at("springback_deg") == "2.00"
 
@@ -240,8 +244,13 @@ test "once a springback is forgotten, new sheets are those of a shop that never 
 ) with scenarios {
   with_server(() => {
     (ann, bo) = (sign_up("ann"), sign_up("bo"))
-    (thick, other) = (bracket("100,120"), bracket("100,120").replace("S235", "S235J"))
-    parts = [thick, thick.replace(`ess_mm":2`, `ess_mm":1`), with_inside_radius(thick, "2"), other]
+    other = bracket("100,120", material: "S235J")
+    parts = [
+      bracket("100,120"),
+      bracket("100,120", thickness: "1"),
+      bracket("100,120", inside_radius: "2"),
+      other,
+    ]
     for shop in [ann, bo] {
       for name in ["S235", "S235J"] { expect shop.put("/materials/{name}", steel).status() == 200 }
     }
@@ -347,7 +356,7 @@ test "each reply and entry is at a bound just when it equals today's lowest or h
 ) with scenarios {
   with_server(() => {
     (ann, owner) = (open_shop("ann"), log_in("ann"))
-    parts = [bracket("120"), with_inside_radius(bracket("120"), "2")]
+    parts = [bracket("120"), bracket("120", inside_radius: "2")]
     jobs = parts.map(part => new_sheet(ann, part).text_at("id"))
     var bounds: [Springback; 2] = [1, 3]
     for step in [BoundStep.report(:first, false)] + steps {

@@ -3,7 +3,7 @@ import server/scenarios { Reply, TestClient, anonymous, kill, set_disk_fault, st
 import ./samples { usual, v16 }
 import ./scenes {
   ask_radius, bracket, expect_conflict, job_of, log_in, measure, open_shop, s235, sheet_of,
-  submit_job, with_inside_radius, with_percent, with_server,
+  submit_job, measurement, with_percent, with_server,
 }
 import ./units { DieAngle, RamTravel }
 
@@ -25,10 +25,6 @@ fn set_percent(percent: Str) {
 }
 
 fn new_sheet(shop: TestClient, parts: [Text]) -> Reply { sheet_of(shop, submit_job(shop, parts)) }
-
-fn with_punch(part: Str, radius: Str) -> Text {
-  part.replace(`"punch_radius_mm":1`, "\"punch_radius_mm\":{radius}")
-}
 
 // A part's inside radius, its springback and its first bend's depth.
 fn summary(sheet: Reply, part: Size = 0) -> List<Text> {
@@ -61,19 +57,21 @@ test "a sheet bends to its material's radius, and each radius learns its own spr
         + `{"target_deg":120.00,"depth_mm":4.11,"predicted_deg":120.06},`
         + `{"target_deg":60.00,"refused":"bottoms_out","nearest_deg":89.64}]`
     expect ann.get("/jobs/{a.text_at("id")}").body == a.body
-    expect summary(new_sheet(ann, [with_punch(part, "3")])) == ["3.000", "1.50", "6.05"]
+    expect summary(new_sheet(ann, [bracket("90,120,60", punch_radius: "3")]))
+      == ["3.000", "1.50", "6.05"]
 
     from_b = measure(ann, b.text_at("id"), "90.42")
     from_a = measure(ann, a.text_at("id"), "89.37")
     expect learned(from_b) == ["2.560", "1.70", "1"] and learned(from_a) == ["1.000", "1.05", "2"]
     expect ann.get("/materials/S235/springback").json_at("items") == "[{from_a.body},{from_b.body}]"
     expect summary(new_sheet(ann, [part])) == ["2.560", "1.70", "6.26"]
-    expect summary(new_sheet(ann, [with_punch(part, "0.8")])) == ["2.560", "1.50", "6.24"]
+    expect summary(new_sheet(ann, [bracket("90,120,60", punch_radius: "0.8")]))
+      == ["2.560", "1.50", "6.24"]
 
     set_percent("0")
     expect summary(new_sheet(ann, [part])) == ["1.000", "1.05", "6.87"]
     set_percent("16.5")
-    narrow = part.replace(`"v_opening_mm":16`, `"v_opening_mm":12.7`)
+    narrow = bracket("90,120,60", v_opening: "12.7")
     expect new_sheet(ann, [narrow]).json_at("parts.0.inside_radius_mm") == "2.096"
     set_percent("16")
     kill()
@@ -88,8 +86,8 @@ test "a part may give its own inside radius, if that isn't under its punch's" wi
     _ = measure(ann, new_sheet(ann, [part]).text_at("id"), "89.37")
     set_percent("16")
 
-    given = ["2", "1", "12"].map(radius => with_inside_radius(part, radius))
-    sheet = new_sheet(ann, [with_punch(part, "3")] + given)
+    given = ["2", "1", "12"].map(radius => bracket("90,120,60", inside_radius: radius))
+    sheet = new_sheet(ann, [bracket("90,120,60", punch_radius: "3")] + given)
     expect summary(sheet, 0) == ["3.000", "1.50", "6.05"]
     expect summary(sheet, 1) == ["2.000", "1.50", "6.48"]
     expect summary(sheet, 2) == ["1.000", "1.20", "6.89"]
@@ -98,7 +96,8 @@ test "a part may give its own inside radius, if that isn't under its punch's" wi
       == `{"target_deg":90.00,"refused":"pinches","nearest_deg":116.97}`
 
     for radius in ["0.999", "1000.001", "2.0001", "null"] {
-      expect ann.post("/jobs", job_of([part, with_inside_radius(part, radius)])).status() == 400
+      invalid = bracket("90,120,60", inside_radius: radius)
+      expect ann.post("/jobs", job_of([part, invalid])).status() == 400
     }
 
     expect ann.get("/jobs").int_at("items.size") == 2
@@ -109,10 +108,10 @@ test "a radius that a part gives shares its springback with the same one from a 
     with scenarios {
   with_server(() => {
     ann = open_shop("ann")
-    given = new_sheet(ann, [with_inside_radius(bracket("90"), "2.56")])
+    given = new_sheet(ann, [bracket("90", inside_radius: "2.56")])
     _ = measure(ann, given.text_at("id"), "90.42")
     set_percent("16")
-    sheet = new_sheet(ann, [bracket("90"), with_inside_radius(bracket("90"), "2.561")])
+    sheet = new_sheet(ann, [bracket("90"), bracket("90", inside_radius: "2.561")])
     expect summary(sheet, 0) == ["2.560", "1.70", "6.26"]
     expect summary(sheet, 1) == ["2.561", "1.50", "6.24"]
   })
@@ -200,7 +199,7 @@ test "a trial is judged by its sheet's tolerance and today's initial springback"
 test "a trial ignores the radius that its part gave" with scenarios {
   with_server(() => {
     ann = open_shop("ann")
-    sheet = new_sheet(ann, [with_inside_radius(bracket("115.1"), "3")])
+    sheet = new_sheet(ann, [bracket("115.1", inside_radius: "3")])
     expect sheet.json_at("parts.0.bends.0.depth_mm") == "4.36"
     expect ask_radius(ann, sheet.text_at("id"), "117").body == at_117
   })
@@ -241,8 +240,7 @@ test "no sheet that lay on both faces gets a percentage, whatever its die and sp
   with_server(() => {
     (ann, owner) = (open_shop("ann"), log_in("ann"))
     for die in [30, 60, 88, 120] {
-      part = bracket("{die + 3},{die + 8}")
-        .replace(`"safe_depth_mm":8`, "\"angle_deg\":{die},\"safe_depth_mm\":40")
+      part = bracket("{die + 3},{die + 8}", die_angle: "{die}", safe_depth: "40")
       expect owner.put("/materials/S235", s235).status() == 200
       job = new_sheet(ann, [part]).text_at("id")
       for highest in [1.5, 3.0, 10.0] {
@@ -271,15 +269,15 @@ test "a trial is refused wherever a measurement would be" with scenarios {
     job = new_sheet(ann, [bracket("90,120,60,150,180")]).text_at("id")
     for (bend, code) in [(2, "no_depth"), (3, "too_slight"), (4, "not_bent")] {
       expect_conflict(ask_radius(ann, job, "117", bend), code)
-      expect_refused_alike(ann, job, "\{\"part\":0,\"bend\":{bend},\"angle_deg\":117}", 409)
+      expect_refused_alike(ann, job, measurement("117", bend), 409)
     }
 
-    body = `{"part":0,"bend":1,"angle_deg":117}`
+    body = measurement("117", bend: 1)
     expect_refused_alike(bo, job, body, 404)
     expect_refused_alike(anonymous(), job, body, 401)
-    expect_refused_alike(ann, job, body.replace(":0", ":1"), 404)
-    expect_refused_alike(ann, job, body.replace(":1,", ":5,"), 404)
-    expect_refused_alike(ann, job, body.replace("117", "117.001"), 400)
+    expect_refused_alike(ann, job, measurement("117", bend: 1, part: 1), 404)
+    expect_refused_alike(ann, job, measurement("117", bend: 5), 404)
+    expect_refused_alike(ann, job, measurement("117.001", bend: 1), 400)
     expect log_in("ann").delete("/materials/S235").status() == 204
     expect_refused_alike(ann, job, body, 409)
   })

@@ -1,4 +1,5 @@
 // Helpers for the tests that run the real server on a simulated network, disk and clock.
+import json
 import server/scenarios { Reply, TestClient, anonymous, as_user, becomes_true }
 import ./main
 
@@ -46,15 +47,36 @@ pub fn put_offset(owner: TestClient, offset: Str) -> Reply {
   owner.put("/shop", "\{\"tolerance_deg\":0.5,\"ram_offset_mm\":{offset}}")
 }
 
-// A part of 2 mm S235 on a 16 mm die. `targets` is a list such as "90,135".
-pub fn bracket(targets: Str) -> Text {
-  `{"name":"bracket","material":"S235","thickness_mm":2,"punch_radius_mm":1,`
-    + `"die":{"v_opening_mm":16,"shoulder_radii_mm":[1.5,1.5],"safe_depth_mm":8},`
-    + "\"targets_deg\":[{targets}]}"
+// README.md's bracket, with any of its fields changed. `targets` is a list such as "90,135". Each
+// number is given as its JSON, so that a test can send a bad one, and none leaves its field out.
+pub fn bracket(
+  targets: Str,
+  name: Str = "bracket",
+  material: Str = "S235",
+  thickness: Str = "2",
+  punch_radius: Str = "1",
+  inside_radius: Str? = none,
+  v_opening: Str = "16",
+  shoulders: Str = "1.5,1.5",
+  die_angle: Str? = none,
+  safe_depth: Str? = "8",
+) -> Text {
+  var die = json.object().raw("v_opening_mm", v_opening).raw("shoulder_radii_mm", "[{shoulders}]")
+  die = with_field(die, "angle_deg", die_angle)
+  die = with_field(die, "safe_depth_mm", safe_depth)
+
+  part = json.object()
+    .put("name", name)
+    .put("material", material)
+    .raw("thickness_mm", thickness)
+    .raw("punch_radius_mm", punch_radius)
+    .object("die", die)
+    .raw("targets_deg", "[{targets}]")
+  with_field(part, "inside_radius_mm", inside_radius).finish()
 }
 
-pub fn with_inside_radius(part: Str, radius: Str) -> Text {
-  part.replace(`"die":`, "\"inside_radius_mm\":{radius},\"die\":")
+fn with_field(take object: json.Writer, name: Str, value: Str?) -> json.Writer {
+  object.raw(name, value else return object)
 }
 
 pub fn job_of(parts: [Text]) -> Text { "\{\"parts\":[{parts.join(",")}]}" }
@@ -82,8 +104,8 @@ pub fn ask_radius(shop: TestClient, job: Str, angle: Str, bend: Size = 0) -> Rep
   shop.post("/jobs/{job}/radius", measurement(angle, bend))
 }
 
-fn measurement(angle: Str, bend: Size) -> Text {
-  "\{\"part\":0,\"bend\":{bend},\"angle_deg\":{angle}}"
+pub fn measurement(angle: Str, bend: Size, part: Size = 0) -> Text {
+  "\{\"part\":{part},\"bend\":{bend},\"angle_deg\":{angle}}"
 }
 
 // Forgets what was learned for a material, and returns the status.

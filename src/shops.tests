@@ -116,24 +116,22 @@ test "a queued job keeps the offset of when it was sent" with scenarios {
   })
 }
 
-fn safe_to(depth: Str, targets: Str) -> Text {
-  bracket(targets).replace(`"safe_depth_mm":8`, "\"safe_depth_mm\":{depth}")
-}
-
 test "an offset takes neither a sheet's depth nor the punch past the safe depth" with scenarios {
   with_server(() => {
     ann = open_press()
     refusal = `{"target_deg":90.00,"refused":"past_safe_depth","nearest_deg":90.53}`
-    expect sheet_at(ann, "0", [safe_to("6.2", "90")]).json_at("parts.0.bends.0") == refusal
+    plain = sheet_at(ann, "0", [bracket("90", safe_depth: "6.2")])
+    expect plain.json_at("parts.0.bends.0") == refusal
 
     // The right angle's travel of 6.24 is safe here, but its setting of 6.34 isn't.
-    short = sheet_at(ann, "0.1", [safe_to("6.3", "90,90.53"), safe_to("6.34", "90")])
+    parts = [bracket("90,90.53", safe_depth: "6.3"), bracket("90", safe_depth: "6.34")]
+    short = sheet_at(ann, "0.1", parts)
     expect short.json_at("parts.0.bends.0") == refusal
     expect short.json_at("parts.0.bends.1.depth_mm") == "6.30"
     expect short.json_at("parts.1.bends.0.depth_mm") == "6.34"
 
     // Here its setting of 5.99 is safe, but its travel isn't.
-    far = sheet_at(ann, "-0.25", [safe_to("6.2", "90,90.53")])
+    far = sheet_at(ann, "-0.25", [bracket("90,90.53", safe_depth: "6.2")])
     expect far.json_at("parts.0.bends.0") == refusal
     expect far.json_at("parts.0.bends.1.depth_mm") == "5.95"
   })
@@ -142,7 +140,7 @@ test "an offset takes neither a sheet's depth nor the punch past the safe depth"
 test "a ram that can't reach the sheet within the safe depth can only leave it flat"
     with scenarios {
   with_server(() => {
-    sheet = sheet_at(open_press(), "2", [safe_to("1.5", "178,180"), bracket("180")])
+    sheet = sheet_at(open_press(), "2", [bracket("178,180", safe_depth: "1.5"), bracket("180")])
     expect sheet.json_at("parts.0.bends")
       == `[{"target_deg":178.00,"refused":"past_safe_depth","nearest_deg":180.00},`
         + `{"target_deg":180.00,"depth_mm":1.50,"predicted_deg":180.00}]`
@@ -196,7 +194,7 @@ test "a shop can forget what a wrong offset taught, so that it isn't corrected t
     reports = List.filled_by(5, _ => measure(ann, b.text_at("id"), "91.30"))
     expect reports[4].json_at("springback_deg") == "2.76"
     expect ann.put("/materials/S355", with_percent(s235, "16")).status() == 200
-    other = sheet_at(ann, "0", [part.replace("S235", "S355")]).text_at("id")
+    other = sheet_at(ann, "0", [bracket("90,120", material: "S355")]).text_at("id")
     expect measure(ann, other, "90.42").json_at("springback_deg") == "1.70"
 
     twice = sheet_at(ann, "0.1", [part])

@@ -10,7 +10,7 @@ import ./scenes {
 test "a job comes back as a setup sheet" with scenarios {
   with_server(() => {
     ann = open_shop("ann")
-    shallow = bracket("90").replace(`"safe_depth_mm":8`, `"safe_depth_mm":6.9`)
+    shallow = bracket("90", safe_depth: "6.9")
     sheet = sheet_of(ann, submit_job(ann, [bracket("90,135,60"), shallow]))
     expect sheet.json_at("parts.0.bends.0")
       == `{"target_deg":90.00,"depth_mm":6.92,"predicted_deg":89.97}`
@@ -26,11 +26,7 @@ test "a job comes back as a setup sheet" with scenarios {
 test "the angle of the die's V changes the depths, and where the sheet bottoms out" with scenarios {
   with_server(() => {
     ann = open_shop("ann")
-    parts = [60, 120].map(angle => {
-      bracket("135,70,60")
-        .replace(`"safe_depth_mm":8`, "\"angle_deg\":{angle},\"safe_depth_mm\":12")
-    })
-
+    parts = ["60", "120"].map(angle => bracket("135,70,60", die_angle: angle, safe_depth: "12"))
     sheet = sheet_of(ann, submit_job(ann, parts))
     expect sheet.json_at("parts.0.die.angle_deg") == "60.00"
     expect sheet.json_at("parts.0.bends.0")
@@ -50,10 +46,7 @@ test "a punch that's too wide for its die pinches, but can still make a slight b
     with scenarios {
   with_server(() => {
     ann = open_shop("ann")
-    wide = bracket("90,112.05,135")
-      .replace(`"punch_radius_mm":1`, `"punch_radius_mm":8`)
-      .replace(`16,"shoulder_radii_mm":[1.5,1.5]`, `12,"shoulder_radii_mm":[0,0]`)
-
+    wide = bracket("90,112.05,135", punch_radius: "8", v_opening: "12", shoulders: "0,0")
     sheet = sheet_of(ann, submit_job(ann, [wide]))
     expect sheet.json_at("parts.0.bends.0")
       == `{"target_deg":90.00,"refused":"pinches","nearest_deg":112.05}`
