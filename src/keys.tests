@@ -1,5 +1,5 @@
 import server/scenarios
-import ./scenes { create_key, sign_up, steel, with_key, with_server }
+import ./scenes { create_key, open_as_owner, s235, sign_up, with_key, with_server }
 
 test "a key works until it's revoked" with scenarios {
   with_server(() => {
@@ -24,13 +24,12 @@ test "a session can't create a key without the password" with scenarios {
 
 test "a key can't change the shop's settings or its keys" with scenarios {
   with_server(() => {
-    ann = sign_up("ann")
-    _ = ann.put("/materials/S235", steel)
+    ann = open_as_owner("ann")
     key = create_key(ann)
     planner = with_key("ann", key)
     expect planner.get("/materials").int_at("items.size") == 1
     expect planner.put("/shop", `{"tolerance_deg":10}`).status() == 401
-    expect planner.put("/materials/S235", steel).status() == 401
+    expect planner.put("/materials/S235", s235()).status() == 401
     expect planner.delete("/materials/S235").status() == 401
     expect planner.post("/keys", `{"label":"spare","password":"ann password"}`).status() == 401
     expect planner.delete("/keys/{key.text_at("id")}").status() == 401

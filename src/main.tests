@@ -4,7 +4,7 @@ import server/request_search
 import server/scenarios { anonymous }
 import server/two_worlds
 import ./scenes {
-  ask_radius, bracket, create_key, job_of, log_in, measure, sheet_of, sign_up, steel, submit_job,
+  ask_radius, bracket, create_key, job_of, log_in, measure, s235, sheet_of, sign_up, submit_job,
   with_key, with_server,
 }
 
@@ -15,7 +15,7 @@ fn set_up_shop(name: Str) -> Customer {
   _ = sign_up(name)
     .post("/password", "password={name}+password&new_password={name}+password", :form)
   (owner, spare) = (log_in(name), log_in(name))
-  _ = owner.put("/materials/{name}-steel", steel)
+  _ = owner.put("/materials/{name}-steel", s235())
   (planner, old_key) = (with_key(name, create_key(owner)), create_key(owner))
   job = sheet_of(planner, submit_job(planner, [named_part(name)])).text_at("id")
   _ = measure(planner, job, "91")
@@ -57,7 +57,7 @@ test "nobody else can tell that Ann has a new material, or has learned its sprin
     // Bo has a material of the second name too, and the same tooling.
     _ = worlds.secretly(owner: ann, outsiders: [bo, anonymous()], () => {
       for name in ["secret", "bo"] {
-        _ = ann.put("/materials/{name}-steel", steel.replace("1.5", "1.25"))
+        _ = ann.put("/materials/{name}-steel", s235(initial: "1.25"))
         job = sheet_of(ann, submit_job(ann, [named_part(name)])).text_at("id")
         expect measure(ann, job, "95").status() == 200
       }

@@ -1,8 +1,8 @@
 import tasks
 import server/scenarios { Reply, TestClient, kill, set_disk_fault, start }
 import ./scenes {
-  bracket, expect_conflict, forget, log_in, measure, open_shop, put_offset, s235, sheet_of, sign_up,
-  steel, submit_job, with_percent, with_server,
+  bracket, expect_conflict, forget, log_in, measure, open_as_owner, open_shop, put_material,
+  put_offset, s235, sheet_of, submit_job, with_server,
 }
 import ./units { Degrees }
 
@@ -34,7 +34,7 @@ test "a part that comes out too open makes later ones deeper" with scenarios {
 test "springback is learned for one shop, material, thickness and tooling" with scenarios {
   with_server(() => {
     (ann, bo) = (open_shop("ann"), open_shop("bo"))
-    _ = log_in("ann").put("/materials/S355", steel)
+    put_material(log_in("ann"), s235(), name: "S355")
     part = bracket("100", shoulders: "1,2")
     _ = measure(ann, new_sheet(ann, part).text_at("id"), "170")
 
@@ -128,7 +128,6 @@ test "measuring a crease doesn't spoil right angles" with scenarios {
 test "only a target of 135° or sharper teaches, and other refusals come first" with scenarios {
   with_server(() => {
     (ann, owner) = (open_shop("ann"), log_in("ann"))
-    _ = owner.put("/materials/S235", steel.replace(":1,", ":0.5,"))
     part = bracket("90,175,135,135.01,180,60")
     first = new_sheet(ann, part)
     job = first.text_at("id")
@@ -184,12 +183,12 @@ test "narrower bounds pull in what was learned, and deleting the material forget
     (ann, owner) = (open_shop("ann"), log_in("ann"))
     job = solved_job(ann)
     _ = measure(ann, job, "180")
-    expect owner.put("/materials/S235", steel.replace(":3,", ":1.75,")).status() == 200
+    put_material(owner, s235(highest: "1.75"))
     expect springback_for(ann, bracket("100")) == "1.75"
 
     expect owner.delete("/materials/S235").status() == 204
     expect measure(ann, job, "180").status() == 409
-    expect owner.put("/materials/S235", steel).status() == 200
+    put_material(owner, s235())
     expect springback_for(ann, bracket("100")) == "1.50"
   })
 }
@@ -197,7 +196,7 @@ test "narrower bounds pull in what was learned, and deleting the material forget
 test "a higher lower bound pulls up each setup below it, and leaves the rest alone" with scenarios {
   with_server(() => {
     (ann, owner) = (open_shop("ann"), log_in("ann"))
-    _ = owner.put("/materials/S235J", steel)
+    put_material(owner, s235(), name: "S235J")
     parts = ["1", "2", "3"].map(thickness => bracket("100", thickness: thickness))
     other_material = bracket("100", material: "S235J")
     for (part, angle) in [
@@ -209,8 +208,7 @@ test "a higher lower bound pulls up each setup below it, and leaves the rest alo
       expect measure(ann, new_sheet(ann, part).text_at("id"), angle).status() == 200
     }
 
-    higher = steel.replace("1.5", "2.5").replace(":1,", ":1.8,")
-    expect owner.put("/materials/S235", higher).status() == 200
+    put_material(owner, s235(lowest: "1.8", initial: "2.5"))
     expect parts.map(part => springback_for(ann, part)) == ["1.80", "2.00", "1.80"]
     expect springback_for(ann, other_material) == "1.00"
   })
@@ -226,7 +224,7 @@ test "a new initial springback only affects setups that haven't been measured" w
     // A measurement that only confirms the old initial springback counts too.
     expect measure(ann, sheets[1].text_at("id"), "99.97").json_at("springback_deg") == "1.50"
 
-    expect owner.put("/materials/S235", steel.replace("1.5", "2.75")).status() == 200
+    put_material(owner, s235(initial: "2.75"))
     expect parts.map(part => springback_for(ann, part)) == ["2.00", "1.50", "2.75"]
 
     // The first step is taken from today's initial springback, even on a sheet from before it.
@@ -243,7 +241,7 @@ test "once a springback is forgotten, new sheets are those of a shop that never 
   past: Past,
 ) with scenarios {
   with_server(() => {
-    (ann, bo) = (sign_up("ann"), sign_up("bo"))
+    (ann, bo) = (open_as_owner("ann"), open_as_owner("bo"))
     other = bracket("100,120", material: "S235J")
     parts = [
       bracket("100,120"),
@@ -251,9 +249,7 @@ test "once a springback is forgotten, new sheets are those of a shop that never 
       bracket("100,120", inside_radius: "2"),
       other,
     ]
-    for shop in [ann, bo] {
-      for name in ["S235", "S235J"] { expect shop.put("/materials/{name}", steel).status() == 200 }
-    }
+    for shop in [ann, bo] { put_material(shop, s235(), name: "S235J") }
 
     for event in past {
       match event {
@@ -266,7 +262,7 @@ test "once a springback is forgotten, new sheets are those of a shop that never 
           expect measure(shop, job, "{angle}", Int(bend)).status() == 200
         }
         :percent(percent) => for shop in [ann, bo] {
-          expect shop.put("/materials/S235", with_percent(steel, "{percent}")).status() == 200
+          put_material(shop, s235(percent: "{percent}"))
         }
         :offset => for shop in [ann, bo] { expect put_offset(shop, "0.1").status() == 200 }
       }
@@ -321,8 +317,7 @@ fn standing(reply: Reply, at: Str = "") -> (Text, Text) {
 
 test "a springback that's held at a bound says so, until the bound is moved" with scenarios {
   with_server(() => {
-    (ann, material) = (sign_up("ann"), with_percent(s235, "16"))
-    expect ann.put("/materials/S235", material).status() == 200
+    ann = open_as_owner("ann", percent: "16")
     expect put_offset(ann, "0.1").status() == 200
     job = new_sheet(ann, bracket("90,120")).text_at("id")
     _ = measure(ann, job, "91.3")
@@ -334,7 +329,7 @@ test "a springback that's held at a bound says so, until the bound is moved" wit
       == [("2.00", "false"), ("2.50", "false"), ("3.00", "true")]
     expect standing(ann.get("/materials/S235/springback"), "items.0.") == ("3.00", "true")
 
-    expect ann.put("/materials/S235", material.replace(":3,", ":5,")).status() == 200
+    put_material(ann, s235(highest: "5", percent: "16"))
     expect standing(ann.get("/materials/S235/springback"), "items.0.") == ("3.00", "false")
     falling = List.filled_by(5, _ => standing(measure(ann, job, "80")))
     expect falling[3..] == [("1.00", "false"), ("0.50", "true")]
@@ -358,6 +353,9 @@ test "each reply and entry is at a bound just when it equals today's lowest or h
     (ann, owner) = (open_shop("ann"), log_in("ann"))
     parts = [bracket("120"), bracket("120", inside_radius: "2")]
     jobs = parts.map(part => new_sheet(ann, part).text_at("id"))
+
+    // One step reaches this lower bound, so every run meets one.
+    put_material(owner, s235(lowest: "1"))
     var bounds: [Springback; 2] = [1, 3]
     for step in [BoundStep.report(:first, false)] + steps {
       match step {
@@ -367,15 +365,9 @@ test "each reply and entry is at a bound just when it equals today's lowest or h
         }
         :put(a, b, c) => {
           drawn = [a, b, c].sorted().map(halves => Degrees.units(50 * halves))
-          material = Material {
-            lowest: drawn[0],
-            initial: drawn[1],
-            highest: drawn[2],
-            max_step: 0.5,
-          }
-
-          expect owner.put("/materials/S235", json.encode(material)).status() == 200
-          bounds = [material.lowest, material.highest]
+          [lowest, initial, highest] = drawn else panic("three were drawn")
+          put_material(owner, s235(lowest: "{lowest}", initial: "{initial}", highest: "{highest}"))
+          bounds = [lowest, highest]
         }
       }
 

@@ -2,8 +2,8 @@ import tasks
 import server/scenarios { Reply, TestClient, anonymous, kill, set_disk_fault, start, stored_rows }
 import ./samples { usual, v16 }
 import ./scenes {
-  ask_radius, bracket, expect_conflict, job_of, log_in, measure, open_shop, s235, sheet_of,
-  submit_job, measurement, with_percent, with_server,
+  ask_radius, bracket, expect_conflict, job_of, log_in, measure, measurement, open_shop,
+  put_material, s235, sheet_of, submit_job, with_server,
 }
 import ./units { DieAngle, RamTravel }
 
@@ -17,11 +17,6 @@ test "a radius is a share of the opening with halves going up, or the punch's if
   expect at_percent(Setup { ..v16, v_opening: 12.7 }, 16.5).inside_radius == 2.096
   expect at_percent(Setup { ..v16, v_opening: 12.5 }, 16.5).inside_radius == 2.063
   expect at_percent(Setup { ..v16, v_opening: 12.499 }, 16.5).inside_radius == 2.062
-}
-
-// Gives Ann's S235 README.md's springbacks, and this percentage.
-fn set_percent(percent: Str) {
-  expect log_in("ann").put("/materials/S235", with_percent(s235, percent)).status() == 200
 }
 
 fn new_sheet(shop: TestClient, parts: [Text]) -> Reply { sheet_of(shop, submit_job(shop, parts)) }
@@ -39,8 +34,7 @@ fn learned(reply: Reply) -> List<Text> {
 test "a sheet bends to its material's radius, and each radius learns its own springback"
     with scenarios {
   with_server(() => {
-    (ann, part) = (open_shop("ann"), bracket("90,120,60"))
-    expect log_in("ann").put("/materials/S235", s235).status() == 200
+    (ann, owner, part) = (open_shop("ann"), log_in("ann"), bracket("90,120,60"))
     a = new_sheet(ann, [part])
     expect summary(a) == ["1.000", "1.50", "6.92"]
     expect a.json_at("parts.0.bends.1.depth_mm") == "4.36"
@@ -48,7 +42,7 @@ test "a sheet bends to its material's radius, and each radius learns its own spr
       == `{"target_deg":60.00,"refused":"bottoms_out","nearest_deg":89.57}`
     expect learned(measure(ann, a.text_at("id"), "89.37")) == ["1.000", "1.20", "1"]
 
-    set_percent("16")
+    put_material(owner, s235(percent: "16"))
     b = new_sheet(ann, [part])
     expect b.json_at("parts.0.punch_radius_mm") == "1.000"
     expect summary(b) == ["2.560", "1.50", "6.24"]
@@ -68,12 +62,12 @@ test "a sheet bends to its material's radius, and each radius learns its own spr
     expect summary(new_sheet(ann, [bracket("90,120,60", punch_radius: "0.8")]))
       == ["2.560", "1.50", "6.24"]
 
-    set_percent("0")
+    put_material(owner, s235(percent: "0"))
     expect summary(new_sheet(ann, [part])) == ["1.000", "1.05", "6.87"]
-    set_percent("16.5")
+    put_material(owner, s235(percent: "16.5"))
     narrow = bracket("90,120,60", v_opening: "12.7")
     expect new_sheet(ann, [narrow]).json_at("parts.0.inside_radius_mm") == "2.096"
-    set_percent("16")
+    put_material(owner, s235(percent: "16"))
     kill()
     start([])
     expect summary(new_sheet(ann, [part])) == ["2.560", "1.70", "6.26"]
@@ -82,9 +76,9 @@ test "a sheet bends to its material's radius, and each radius learns its own spr
 
 test "a part may give its own inside radius, if that isn't under its punch's" with scenarios {
   with_server(() => {
-    (ann, part) = (open_shop("ann"), bracket("90,120,60"))
+    (ann, owner, part) = (open_shop("ann"), log_in("ann"), bracket("90,120,60"))
     _ = measure(ann, new_sheet(ann, [part]).text_at("id"), "89.37")
-    set_percent("16")
+    put_material(owner, s235(percent: "16"))
 
     given = ["2", "1", "12"].map(radius => bracket("90,120,60", inside_radius: radius))
     sheet = new_sheet(ann, [bracket("90,120,60", punch_radius: "3")] + given)
@@ -107,10 +101,10 @@ test "a part may give its own inside radius, if that isn't under its punch's" wi
 test "a radius that a part gives shares its springback with the same one from a percentage"
     with scenarios {
   with_server(() => {
-    ann = open_shop("ann")
+    (ann, owner) = (open_shop("ann"), log_in("ann"))
     given = new_sheet(ann, [bracket("90", inside_radius: "2.56")])
     _ = measure(ann, given.text_at("id"), "90.42")
-    set_percent("16")
+    put_material(owner, s235(percent: "16"))
     sheet = new_sheet(ann, [bracket("90"), bracket("90", inside_radius: "2.561")])
     expect summary(sheet, 0) == ["2.560", "1.70", "6.26"]
     expect summary(sheet, 1) == ["2.561", "1.50", "6.24"]
@@ -119,12 +113,11 @@ test "a radius that a part gives shares its springback with the same one from a 
 
 test "a queued job keeps the radius of when it was sent" with scenarios {
   with_server(() => {
-    ann = open_shop("ann")
-    set_percent("16")
+    (ann, owner) = (open_shop("ann", percent: "16"), log_in("ann"))
     set_disk_fault(:slow(200ms))
     _ = tasks.map_index(40, _ => submit_job(ann, [bracket("135")]))
     waiting = submit_job(ann, [bracket("90")])
-    set_percent("20")
+    put_material(owner, s235(percent: "20"))
 
     queued = ann.get("/jobs/{waiting}")
     expect queued.text_at("status") == "queued"
@@ -139,7 +132,7 @@ test "radii that are measured at once are kept apart, and bounds and deleting co
   with_server(() => {
     (ann, owner) = (open_shop("ann"), log_in("ann"))
     jobs = ["0", "16"].map(percent => {
-      set_percent(percent)
+      put_material(owner, s235(percent: percent))
       new_sheet(ann, [bracket("100")]).text_at("id")
     })
 
@@ -148,7 +141,7 @@ test "radii that are measured at once are kept apart, and bounds and deleting co
     list = ann.get("/materials/S235/springback")
     expect [0, 1].map(i => list.json_at("items.{i}.springback_deg")) == ["2.50", "2.00"]
 
-    expect owner.put("/materials/S235", s235.replace(":3,", ":1.75,")).status() == 200
+    put_material(owner, s235(highest: "1.75"))
     pulled = ann.get("/materials/S235/springback")
     expect [0, 1].map(i => pulled.json_at("items.{i}.springback_deg")) == ["1.75", "1.75"]
     expect owner.delete("/materials/S235").status() == 204
@@ -164,7 +157,7 @@ test "a trial bend shows the percentage, whatever has been learned, and changes 
     (ann, owner) = (open_shop("ann"), log_in("ann"))
     a = new_sheet(ann, [bracket("90,120,60")]).text_at("id")
     _ = measure(ann, a, "89.37")
-    set_percent("16")
+    put_material(owner, s235(percent: "16"))
     _ = measure(ann, new_sheet(ann, [bracket("90")]).text_at("id"), "90.42")
     saved = stored_rows().map(row => (row.table, row.key, row.value))
 
@@ -191,7 +184,7 @@ test "a trial is judged by its sheet's tolerance and today's initial springback"
     expect_conflict(ask_radius(ann, job, "120.56"), "punch_decides")
 
     // With a springback of 3°, 14.4% leaves 63° × 91.5 / 93 of bend.
-    expect owner.put("/materials/S235", s235.replace("1.5", "3")).status() == 200
+    put_material(owner, s235(initial: "3"))
     expect ask_radius(ann, job, "118.02").json_at("radius_percent") == "14.4"
   })
 }
@@ -208,7 +201,6 @@ test "a trial ignores the radius that its part gave" with scenarios {
 test "a trial that may have bottomed out is refused, but can still be measured" with scenarios {
   with_server(() => {
     (ann, owner) = (open_shop("ann"), log_in("ann"))
-    set_percent("0")
     sheet = new_sheet(ann, [bracket("90,100,120,150")])
     expect [0, 1, 2].map(i => sheet.json_at("parts.0.bends.{i}.depth_mm"))
       == ["6.92", "5.99", "4.36"]
@@ -224,12 +216,12 @@ test "a trial that may have bottomed out is refused, but can still be measured" 
     expect_conflict(ask_radius(ann, a, "89.51", bend: 3), "too_slight")
 
     // The limit follows today's highest springback, but keeps the sheet's own tolerance.
-    expect owner.put("/materials/S235", s235.replace(":3,", ":2,")).status() == 200
+    put_material(owner, s235(highest: "2"))
     expect owner.put("/shop", `{"tolerance_deg":2}`).status() == 200
     expect_conflict(ask_radius(ann, a, "90.5", bend: 1), "too_sharp")
     expect ask_radius(ann, a, "90.51", bend: 1).json_at("radius_percent") == "19.1"
 
-    set_percent("0")
+    put_material(owner, s235())
     measured = measure(ann, a, "89.51")
     expect learned(measured) == ["1.000", "1.27", "1"] and measured.json_at("at_bound") == "false"
   })
@@ -241,10 +233,10 @@ test "no sheet that lay on both faces gets a percentage, whatever its die and sp
     (ann, owner) = (open_shop("ann"), log_in("ann"))
     for die in [30, 60, 88, 120] {
       part = bracket("{die + 3},{die + 8}", die_angle: "{die}", safe_depth: "40")
-      expect owner.put("/materials/S235", s235).status() == 200
+      put_material(owner, s235())
       job = new_sheet(ann, [part]).text_at("id")
       for highest in [1.5, 3.0, 10.0] {
-        expect owner.put("/materials/S235", s235.replace(":3,", ":{highest},")).status() == 200
+        put_material(owner, s235(highest: "{highest}"))
         for springback in [0.5, 1.5, highest] {
           opened = 180.0 - F64(180 - die) * 90.0 / (90.0 + springback)
           for (bend, error) in [(0, -0.5), (0, 0.0), (0, 0.5), (1, 0.5)] {

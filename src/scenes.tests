@@ -3,19 +3,6 @@ import json
 import server/scenarios { Reply, TestClient, anonymous, as_user, becomes_true }
 import ./main
 
-pub const steel = """
-  \{"min_springback_deg":1,"initial_springback_deg":1.5,"max_springback_deg":3,"max_step_deg":0.5}
-  """
-
-// README.md's S235, with no percentage.
-pub const s235 = """
-  \{"min_springback_deg":0.5,"initial_springback_deg":1.5,"max_springback_deg":3,"max_step_deg":0.5}
-  """
-
-pub fn with_percent(material: Str, percent: Str) -> Text {
-  material.replace("}", ",\"radius_percent\":{percent}}")
-}
-
 pub fn with_server(scene: fn()) { scenarios.run(main.main, scene) }
 
 pub fn sign_up(name: Str) -> TestClient {
@@ -35,11 +22,20 @@ pub fn with_key(name: Str, key: Reply) -> TestClient {
   as_user(name).with_header("authorization", "Bearer {key.text_at("key")}")
 }
 
-// Returns the planning software of a new shop, which has `steel` as "S235".
-pub fn open_shop(name: Str) -> TestClient {
+// Returns the owner of a new shop, which has S235.
+pub fn open_as_owner(name: Str, percent: Str? = none) -> TestClient {
   owner = sign_up(name)
-  expect owner.put("/materials/S235", steel).status() == 200
-  with_key(name, create_key(owner))
+  put_material(owner, s235(percent: percent))
+  owner
+}
+
+// The same, but returns the shop's planning software.
+pub fn open_shop(name: Str, percent: Str? = none) -> TestClient {
+  with_key(name, create_key(open_as_owner(name, percent)))
+}
+
+pub fn put_material(owner: TestClient, material: Str, name: Str = "S235") {
+  expect owner.put("/materials/{name}", material).status() == 200
 }
 
 // Puts the default tolerance, with this offset.
@@ -47,8 +43,24 @@ pub fn put_offset(owner: TestClient, offset: Str) -> Reply {
   owner.put("/shop", "\{\"tolerance_deg\":0.5,\"ram_offset_mm\":{offset}}")
 }
 
-// README.md's bracket, with any of its fields changed. `targets` is a list such as "90,135". Each
-// number is given as its JSON, so that a test can send a bad one, and none leaves its field out.
+// README.md's S235, with any of its fields changed, and with no percentage unless one is given.
+// Each number is given as its JSON, so that a test can send a bad one. None leaves a field out.
+pub fn s235(
+  lowest: Str = "0.5",
+  initial: Str = "1.5",
+  highest: Str = "3",
+  step: Str = "0.5",
+  percent: Str? = none,
+) -> Text {
+  material = json.object()
+    .raw("min_springback_deg", lowest)
+    .raw("initial_springback_deg", initial)
+    .raw("max_springback_deg", highest)
+    .raw("max_step_deg", step)
+  with_field(material, "radius_percent", percent).finish()
+}
+
+// README.md's bracket, likewise. `targets` is a list such as "90,135".
 pub fn bracket(
   targets: Str,
   name: Str = "bracket",

@@ -1,8 +1,8 @@
 import tasks
 import server/scenarios { Reply, TestClient, kill, set_disk_fault, start }
 import ./scenes {
-  ask_radius, bracket, create_key, expect_conflict, forget, measure, put_offset, s235, sheet_of,
-  sign_up, submit_job, with_key, with_percent, with_server,
+  ask_radius, bracket, create_key, expect_conflict, forget, measure, open_as_owner, put_material,
+  put_offset, s235, sheet_of, sign_up, submit_job, with_key, with_server,
 }
 
 test "a shop's tolerance is half a degree until it sets its own" with scenarios {
@@ -66,13 +66,6 @@ test "a tolerance that's put at the same time doesn't undo a new offset" with sc
   })
 }
 
-// Returns the owner of a new shop, which has README.md's S235 at 16%.
-fn open_press() -> TestClient {
-  owner = sign_up("ann")
-  expect owner.put("/materials/S235", with_percent(s235, "16")).status() == 200
-  owner
-}
-
 fn sheet_at(owner: TestClient, offset: Str, parts: [Text]) -> Reply {
   expect put_offset(owner, offset).status() == 200
   sheet_of(owner, submit_job(owner, parts))
@@ -80,7 +73,7 @@ fn sheet_at(owner: TestClient, offset: Str, parts: [Text]) -> Reply {
 
 test "a sheet's depths have the offset of when it was sent, and its angles don't" with scenarios {
   with_server(() => {
-    (ann, part) = (open_press(), bracket("90,120,178,60"))
+    (ann, part) = (open_as_owner("ann", percent: "16"), bracket("90,120,178,60"))
     a = sheet_at(ann, "0.1", [part, part])
     for i in 0..2 { expect a.json_at("parts.{i}.ram_offset_mm") == "0.10" }
     expect a.json_at("parts.0.bends")
@@ -102,7 +95,7 @@ test "a sheet's depths have the offset of when it was sent, and its angles don't
 
 test "a queued job keeps the offset of when it was sent" with scenarios {
   with_server(() => {
-    ann = open_press()
+    ann = open_as_owner("ann", percent: "16")
     _ = put_offset(ann, "0.1")
     set_disk_fault(:slow(200ms))
     _ = tasks.map_index(40, _ => submit_job(ann, [bracket("135")]))
@@ -118,7 +111,7 @@ test "a queued job keeps the offset of when it was sent" with scenarios {
 
 test "an offset takes neither a sheet's depth nor the punch past the safe depth" with scenarios {
   with_server(() => {
-    ann = open_press()
+    ann = open_as_owner("ann", percent: "16")
     refusal = `{"target_deg":90.00,"refused":"past_safe_depth","nearest_deg":90.53}`
     plain = sheet_at(ann, "0", [bracket("90", safe_depth: "6.2")])
     expect plain.json_at("parts.0.bends.0") == refusal
@@ -140,7 +133,8 @@ test "an offset takes neither a sheet's depth nor the punch past the safe depth"
 test "a ram that can't reach the sheet within the safe depth can only leave it flat"
     with scenarios {
   with_server(() => {
-    sheet = sheet_at(open_press(), "2", [bracket("178,180", safe_depth: "1.5"), bracket("180")])
+    ann = open_as_owner("ann", percent: "16")
+    sheet = sheet_at(ann, "2", [bracket("178,180", safe_depth: "1.5"), bracket("180")])
     expect sheet.json_at("parts.0.bends")
       == `[{"target_deg":178.00,"refused":"past_safe_depth","nearest_deg":180.00},`
         + `{"target_deg":180.00,"depth_mm":1.50,"predicted_deg":180.00}]`
@@ -151,7 +145,7 @@ test "a ram that can't reach the sheet within the safe depth can only leave it f
 test "measurements and trials go by the real travel, and all offsets share a springback"
     with scenarios {
   with_server(() => {
-    (ann, part) = (open_press(), bracket("90,120,178,60"))
+    (ann, part) = (open_as_owner("ann", percent: "16"), bracket("90,120,178,60"))
     a = sheet_at(ann, "0.1", [part]).text_at("id")
     b = sheet_at(ann, "-0.25", [part]).text_at("id")
     for job in [a, b] {
@@ -177,7 +171,7 @@ test "measurements and trials go by the real travel, and all offsets share a spr
 
 test "a sheet teaches the same, whatever the offset was or is now" with scenarios {
   with_server(() => {
-    ann = open_press()
+    ann = open_as_owner("ann", percent: "16")
     job = sheet_at(ann, each("-2", "0", "1.5"), [bracket("90,180")]).text_at("id")
     expect put_offset(ann, each("-2", "0", "2")).status() == 200
     expect_conflict(measure(ann, job, "179", bend: 1), "not_bent")
@@ -189,11 +183,11 @@ test "a sheet teaches the same, whatever the offset was or is now" with scenario
 test "a shop can forget what a wrong offset taught, so that it isn't corrected twice"
     with scenarios {
   with_server(() => {
-    (ann, part) = (open_press(), bracket("90,120"))
+    (ann, part) = (open_as_owner("ann", percent: "16"), bracket("90,120"))
     b = sheet_at(ann, "0", [part])
     reports = List.filled_by(5, _ => measure(ann, b.text_at("id"), "91.30"))
     expect reports[4].json_at("springback_deg") == "2.76"
-    expect ann.put("/materials/S355", with_percent(s235, "16")).status() == 200
+    put_material(ann, s235(percent: "16"), name: "S355")
     other = sheet_at(ann, "0", [bracket("90,120", material: "S355")]).text_at("id")
     expect measure(ann, other, "90.42").json_at("springback_deg") == "1.70"
 

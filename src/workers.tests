@@ -4,7 +4,8 @@ import server/scenarios { set_disk_fault, stored_rows, wait }
 import ./parts { Bend }
 import ./samples { usual }
 import ./scenes {
-  bracket, job_of, log_in, measure, open_shop, sheet_of, steel, submit_job, with_server,
+  bracket, job_of, log_in, measure, open_shop, put_material, s235, sheet_of, submit_job,
+  with_server,
 }
 
 test "a job comes back as a setup sheet" with scenarios {
@@ -126,10 +127,7 @@ test "a job keeps the tolerance and springback of when it was sent, however long
     expect measure(ann, first.text_at("id"), "180").json_at("springback_deg") == "2.00"
     later = submit_job(ann, [bracket("100")])
     match each("kept", "narrowed", "deleted") {
-      "narrowed" => expect owner.put(
-        "/materials/S235",
-        steel.replace("1.5", "1").replace(":3,", ":1,"),
-      ).status() == 200
+      "narrowed" => put_material(owner, s235(lowest: "1", initial: "1", highest: "1"))
       "deleted" => expect owner.delete("/materials/S235").status() == 204
       else => {}
     }
