@@ -5,7 +5,8 @@ import server/scenarios {
   stored_rows, wait,
 }
 import ./scenes {
-  bracket, create_key, measure, open_shop, sheet_of, sign_up, submit_job, with_key, with_server,
+  bracket, create_key, measure, new_sheet, open_shop, sheet_of, sign_up, submit_job, with_key,
+  with_server,
 }
 
 const old_password = "acme password"
@@ -121,7 +122,7 @@ test "a shop keeps its data and its queued jobs when it changes its password" wi
   with_server(() => {
     (planner, owner) = (open_shop("acme"), scenes.log_in("acme"))
     _ = owner.put("/shop", `{"tolerance_deg":0.25}`)
-    first = sheet_of(planner, submit_job(planner, [bracket("100")])).text_at("id")
+    first = new_sheet(planner, [bracket("100")]).text_at("id")
     _ = measure(planner, first, "100.8")
     paths = ["/shop", "/materials", "/materials/S235/springback", "/jobs/{first}"]
     before = paths.map(path => owner.get(path).body)
@@ -204,7 +205,7 @@ test "a stolen session that keeps guessing can be ended, and the password then c
   with_server(() => {
     (planner, owner, thief) = (open_shop("acme"), scenes.log_in("acme"), scenes.log_in("acme"))
     other_shop = [sign_up("bolt"), open_shop("cole")]
-    sheet = sheet_of(planner, submit_job(planner, [bracket("90")]))
+    sheet = new_sheet(planner, [bracket("90")])
     _ = tasks.all(
       () => guess_for(80s, thief),
       () => {

@@ -4,8 +4,8 @@ import server/request_search
 import server/scenarios { anonymous }
 import server/two_worlds
 import ./scenes {
-  ask_radius, bracket, create_key, job_of, log_in, measure, s235, sheet_of, sign_up, submit_job,
-  with_key, with_server,
+  ask_radius, bracket, create_key, job_of, log_in, measure, new_sheet, s235, sign_up, with_key,
+  with_server,
 }
 
 fn named_part(name: Str) -> Text { bracket("90,45,120", name, material: "{name}-steel") }
@@ -17,7 +17,7 @@ fn set_up_shop(name: Str) -> Customer {
   (owner, spare) = (log_in(name), log_in(name))
   _ = owner.put("/materials/{name}-steel", s235())
   (planner, old_key) = (with_key(name, create_key(owner)), create_key(owner))
-  job = sheet_of(planner, submit_job(planner, [named_part(name)])).text_at("id")
+  job = new_sheet(planner, [named_part(name)]).text_at("id")
   _ = measure(planner, job, "91")
   _ = ask_radius(planner, job, "117", bend: 2)
   Customer {
@@ -43,7 +43,7 @@ test "nobody else can tell what Ann has done" with scenarios {
     (ann, bo) = (set_up_shop("ann").people[0], set_up_shop("bo").people[0])
     _ = worlds.secretly(owner: ann, outsiders: [bo, anonymous()], () => {
       _ = ann.put("/shop", `{"tolerance_deg":0.25,"ram_offset_mm":0.1}`)
-      job = sheet_of(ann, submit_job(ann, [named_part("ann")])).text_at("id")
+      job = new_sheet(ann, [named_part("ann")]).text_at("id")
       measure(ann, job, "95")
     })
   })
@@ -58,7 +58,7 @@ test "nobody else can tell that Ann has a new material, or has learned its sprin
     _ = worlds.secretly(owner: ann, outsiders: [bo, anonymous()], () => {
       for name in ["secret", "bo"] {
         _ = ann.put("/materials/{name}-steel", s235(initial: "1.25"))
-        job = sheet_of(ann, submit_job(ann, [named_part(name)])).text_at("id")
+        job = new_sheet(ann, [named_part(name)]).text_at("id")
         expect measure(ann, job, "95").status() == 200
       }
 
@@ -66,7 +66,7 @@ test "nobody else can tell that Ann has a new material, or has learned its sprin
     })
 
     worlds.also_get(["/materials/secret-steel/springback", "/materials/bo-steel/springback"])
-    _ = sheet_of(bo, submit_job(bo, [named_part("bo")]))
+    _ = new_sheet(bo, [named_part("bo")])
     _ = bo.post("/jobs", job_of([named_part("secret")]))
   })
 }

@@ -1,32 +1,28 @@
 import tasks
 import server/scenarios { Reply, TestClient, kill, set_disk_fault, start }
 import ./scenes {
-  bracket, expect_conflict, forget, log_in, measure, open_as_owner, open_shop, put_material,
-  put_offset, s235, sheet_of, submit_job, with_server,
+  bracket, expect_conflict, forget, log_in, measure, new_sheet, open_as_owner, open_shop,
+  put_material, put_offset, s235, sheet_of, submit_job, with_server,
 }
 import ./units { Degrees }
 
 // Returns the id of a job that's done, and whose first bend is predicted at 99.97°.
-fn solved_job(shop: TestClient) -> Text {
-  sheet_of(shop, submit_job(shop, [bracket("100,45")])).text_at("id")
-}
-
-fn new_sheet(shop: TestClient, part: Str) -> Reply { sheet_of(shop, submit_job(shop, [part])) }
+fn solved_job(shop: TestClient) -> Text { new_sheet(shop, [bracket("100,45")]).text_at("id") }
 
 fn springback_for(shop: TestClient, part: Str) -> Text {
-  new_sheet(shop, part).json_at("parts.0.springback_deg")
+  new_sheet(shop, [part]).json_at("parts.0.springback_deg")
 }
 
 test "a part that comes out too open makes later ones deeper" with scenarios {
   with_server(() => {
     ann = open_shop("ann")
-    first = new_sheet(ann, bracket("100"))
+    first = new_sheet(ann, [bracket("100")])
     expect first.json_at("parts.0.bends.0.depth_mm") == "5.99"
     expect measure(ann, first.text_at("id"), "100.8").json_at("springback_deg") == "1.91"
 
     kill()
     start([])
-    expect new_sheet(ann, bracket("100")).json_at("parts.0.bends.0.depth_mm") == "6.02"
+    expect new_sheet(ann, [bracket("100")]).json_at("parts.0.bends.0.depth_mm") == "6.02"
     expect ann.get("/jobs/{first.text_at("id")}").body == first.body
   })
 }
@@ -36,7 +32,7 @@ test "springback is learned for one shop, material, thickness and tooling" with 
     (ann, bo) = (open_shop("ann"), open_shop("bo"))
     put_material(log_in("ann"), s235(), name: "S355")
     part = bracket("100", shoulders: "1,2")
-    _ = measure(ann, new_sheet(ann, part).text_at("id"), "170")
+    _ = measure(ann, new_sheet(ann, [part]).text_at("id"), "170")
 
     for same_setup in [
       bracket("120", shoulders: "1,2"),
@@ -106,9 +102,9 @@ test "only a bend that was given a depth can be measured" with scenarios {
 test "measuring a sheet that was left flat doesn't change later depths" with scenarios {
   with_server(() => {
     ann = open_shop("ann")
-    flat = new_sheet(ann, bracket("180")).text_at("id")
+    flat = new_sheet(ann, [bracket("180")]).text_at("id")
     replies = List.filled_by(4, _ => measure(ann, flat, "179.5"))
-    expect new_sheet(ann, bracket("90")).json_at("parts.0.bends.0.depth_mm") == "6.92"
+    expect new_sheet(ann, [bracket("90")]).json_at("parts.0.bends.0.depth_mm") == "6.92"
     expect replies.all(reply => reply.status() == 409 and reply.text_at("error") == "not_bent")
     expect ann.get("/materials/S235/springback").int_at("items.size") == 0
   })
@@ -118,9 +114,9 @@ test "measuring a crease doesn't spoil right angles" with scenarios {
   with_server(() => {
     ann = open_shop("ann")
     (part, angle) = (bracket("90,175"), each("175.4", "174.6"))
-    first = new_sheet(ann, part)
+    first = new_sheet(ann, [part])
     for _ in 0..9 { _ = measure(ann, first.text_at("id"), angle, bend: 1) }
-    expect new_sheet(ann, part).json_at("parts.0.bends.0")
+    expect new_sheet(ann, [part]).json_at("parts.0.bends.0")
       == `{"target_deg":90.00,"depth_mm":6.92,"predicted_deg":89.97}`
   })
 }
@@ -129,7 +125,7 @@ test "only a target of 135° or sharper teaches, and other refusals come first" 
   with_server(() => {
     (ann, owner) = (open_shop("ann"), log_in("ann"))
     part = bracket("90,175,135,135.01,180,60")
-    first = new_sheet(ann, part)
+    first = new_sheet(ann, [part])
     job = first.text_at("id")
     depths = List.filled_by(4, bend => first.json_at("parts.0.bends.{bend}.depth_mm"))
     expect depths == ["6.92", "0.38", "3.26", "3.26"]
@@ -140,7 +136,7 @@ test "only a target of 135° or sharper teaches, and other refusals come first" 
 
     expect_conflict(measure(ann, job, "90", bend: 1), "too_slight")
     expect ann.get("/materials/S235/springback").int_at("items.size") == 0
-    expect new_sheet(ann, part).json_at("parts") == first.json_at("parts")
+    expect new_sheet(ann, [part]).json_at("parts") == first.json_at("parts")
 
     expect_conflict(measure(ann, job, "135.4", bend: 3), "too_slight")
     taught = measure(ann, job, "135.4", bend: 2)
@@ -161,16 +157,16 @@ test "a slight bend that was refused a depth gets no_depth" with scenarios {
   with_server(() => {
     ann = open_shop("ann")
     shallow = bracket("150", safe_depth: "1")
-    expect_conflict(measure(ann, new_sheet(ann, shallow).text_at("id"), "150"), "no_depth")
+    expect_conflict(measure(ann, new_sheet(ann, [shallow]).text_at("id"), "150"), "no_depth")
   })
 }
 
 test "a slight bend gets its depth from what sharper ones have taught" with scenarios {
   with_server(() => {
     ann = open_shop("ann")
-    before = new_sheet(ann, bracket("140,100"))
+    before = new_sheet(ann, [bracket("140,100")])
     _ = measure(ann, before.text_at("id"), "180", bend: 1)
-    after = new_sheet(ann, bracket("140"))
+    after = new_sheet(ann, [bracket("140")])
     expect after.json_at("parts.0.springback_deg") == "2.00"
     expect [before, after].map(sheet => sheet.json_at("parts.0.bends.0.depth_mm"))
       == ["2.90", "2.92"]
@@ -205,7 +201,7 @@ test "a higher lower bound pulls up each setup below it, and leaves the rest alo
       (parts[2], "0"),
       (other_material, "0"),
     ] {
-      expect measure(ann, new_sheet(ann, part).text_at("id"), angle).status() == 200
+      expect measure(ann, new_sheet(ann, [part]).text_at("id"), angle).status() == 200
     }
 
     put_material(owner, s235(lowest: "1.8", initial: "2.5"))
@@ -218,7 +214,7 @@ test "a new initial springback only affects setups that haven't been measured" w
   with_server(() => {
     (ann, owner) = (open_shop("ann"), log_in("ann"))
     parts = ["1", "2", "3"].map(thickness => bracket("100", thickness: thickness))
-    sheets = parts.map(part => new_sheet(ann, part))
+    sheets = parts.map(part => new_sheet(ann, [part]))
     expect measure(ann, sheets[0].text_at("id"), "180").json_at("springback_deg") == "2.00"
 
     // A measurement that only confirms the old initial springback counts too.
@@ -254,11 +250,11 @@ test "once a springback is forgotten, new sheets are those of a shop that never 
     for event in past {
       match event {
         :report(:first, bend, angle) => for part in parts[..3] {
-          job = new_sheet(ann, part).text_at("id")
+          job = new_sheet(ann, [part]).text_at("id")
           expect measure(ann, job, "{angle}", Int(bend)).status() == 200
         }
         :report(:second, bend, angle) => for shop in [ann, bo] {
-          job = new_sheet(shop, other).text_at("id")
+          job = new_sheet(shop, [other]).text_at("id")
           expect measure(shop, job, "{angle}", Int(bend)).status() == 200
         }
         :percent(percent) => for shop in [ann, bo] {
@@ -269,7 +265,7 @@ test "once a springback is forgotten, new sheets are those of a shop that never 
     }
 
     expect forget(ann) == 204
-    sheets = [ann, bo].map(shop => sheet_of(shop, submit_job(shop, parts)).json_at("parts"))
+    sheets = [ann, bo].map(shop => new_sheet(shop, parts).json_at("parts"))
     expect sheets[0] == sheets[1]
     expect ann.get("/materials/S235/springback").int_at("items.size") == 0
   })
@@ -319,7 +315,7 @@ test "a springback that's held at a bound says so, until the bound is moved" wit
   with_server(() => {
     ann = open_as_owner("ann", percent: "16")
     expect put_offset(ann, "0.1").status() == 200
-    job = new_sheet(ann, bracket("90,120")).text_at("id")
+    job = new_sheet(ann, [bracket("90,120")]).text_at("id")
     _ = measure(ann, job, "91.3")
     expect forget(ann) == 204
 
@@ -352,7 +348,7 @@ test "each reply and entry is at a bound just when it equals today's lowest or h
   with_server(() => {
     (ann, owner) = (open_shop("ann"), log_in("ann"))
     parts = [bracket("120"), bracket("120", inside_radius: "2")]
-    jobs = parts.map(part => new_sheet(ann, part).text_at("id"))
+    jobs = parts.map(part => new_sheet(ann, [part]).text_at("id"))
 
     // One step reaches this lower bound, so every run meets one.
     put_material(owner, s235(lowest: "1"))

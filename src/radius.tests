@@ -2,7 +2,7 @@ import tasks
 import server/scenarios { Reply, TestClient, anonymous, kill, set_disk_fault, start, stored_rows }
 import ./samples { usual, v16 }
 import ./scenes {
-  ask_radius, bracket, expect_conflict, job_of, log_in, measure, measurement, open_shop,
+  ask_radius, bracket, expect_conflict, job_of, log_in, measure, measurement, new_sheet, open_shop,
   put_material, s235, sheet_of, submit_job, with_server,
 }
 import ./units { DieAngle, RamTravel }
@@ -18,8 +18,6 @@ test "a radius is a share of the opening with halves going up, or the punch's if
   expect at_percent(Setup { ..v16, v_opening: 12.5 }, 16.5).inside_radius == 2.063
   expect at_percent(Setup { ..v16, v_opening: 12.499 }, 16.5).inside_radius == 2.062
 }
-
-fn new_sheet(shop: TestClient, parts: [Text]) -> Reply { sheet_of(shop, submit_job(shop, parts)) }
 
 // A part's inside radius, its springback and its first bend's depth.
 fn summary(sheet: Reply, part: Size = 0) -> List<Text> {

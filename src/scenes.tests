@@ -106,6 +106,11 @@ pub fn sheet_of(shop: TestClient, job: Str) -> Reply {
   shop.get("/jobs/{job}")
 }
 
+// Sends a job, and waits for its sheet.
+pub fn new_sheet(shop: TestClient, parts: [Text]) -> Reply {
+  sheet_of(shop, submit_job(shop, parts))
+}
+
 // Reports the angle of a bend on a job's first part.
 pub fn measure(shop: TestClient, job: Str, angle: Str, bend: Size = 0) -> Reply {
   shop.post("/jobs/{job}/measurements", measurement(angle, bend))

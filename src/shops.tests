@@ -1,8 +1,8 @@
 import tasks
 import server/scenarios { Reply, TestClient, kill, set_disk_fault, start }
 import ./scenes {
-  ask_radius, bracket, create_key, expect_conflict, forget, measure, open_as_owner, put_material,
-  put_offset, s235, sheet_of, sign_up, submit_job, with_key, with_server,
+  ask_radius, bracket, create_key, expect_conflict, forget, measure, new_sheet, open_as_owner,
+  put_material, put_offset, s235, sheet_of, sign_up, submit_job, with_key, with_server,
 }
 
 test "a shop's tolerance is half a degree until it sets its own" with scenarios {
@@ -68,7 +68,7 @@ test "a tolerance that's put at the same time doesn't undo a new offset" with sc
 
 fn sheet_at(owner: TestClient, offset: Str, parts: [Text]) -> Reply {
   expect put_offset(owner, offset).status() == 200
-  sheet_of(owner, submit_job(owner, parts))
+  new_sheet(owner, parts)
 }
 
 test "a sheet's depths have the offset of when it was sent, and its angles don't" with scenarios {
@@ -164,7 +164,7 @@ test "measurements and trials go by the real travel, and all offsets share a spr
     kill()
     start([])
     expect ann.get("/shop").json_at("ram_offset_mm") == "-0.25"
-    expect sheet_of(ann, submit_job(ann, [part])).json_at("parts.0.bends.0")
+    expect new_sheet(ann, [part]).json_at("parts.0.bends.0")
       == `{"target_deg":90.00,"depth_mm":6.00,"predicted_deg":89.99}`
   })
 }
@@ -210,7 +210,7 @@ test "a shop can forget what a wrong offset taught, so that it isn't corrected t
         expect ann.get("/jobs/{sheet.text_at("id")}").body == sheet.body
       }
 
-      expect sheet_of(ann, submit_job(ann, [part])).json_at("parts.0.bends")
+      expect new_sheet(ann, [part]).json_at("parts.0.bends")
         == `[{"target_deg":90.00,"depth_mm":6.34,"predicted_deg":90.02},`
           + `{"target_deg":120.00,"depth_mm":4.21,"predicted_deg":120.06}]`
       kill()

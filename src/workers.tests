@@ -4,7 +4,7 @@ import server/scenarios { set_disk_fault, stored_rows, wait }
 import ./parts { Bend }
 import ./samples { usual }
 import ./scenes {
-  bracket, job_of, log_in, measure, open_shop, put_material, s235, sheet_of, submit_job,
+  bracket, job_of, log_in, measure, new_sheet, open_shop, put_material, s235, sheet_of, submit_job,
   with_server,
 }
 
@@ -12,7 +12,7 @@ test "a job comes back as a setup sheet" with scenarios {
   with_server(() => {
     ann = open_shop("ann")
     shallow = bracket("90", safe_depth: "6.9")
-    sheet = sheet_of(ann, submit_job(ann, [bracket("90,135,60"), shallow]))
+    sheet = new_sheet(ann, [bracket("90,135,60"), shallow])
     expect sheet.json_at("parts.0.bends.0")
       == `{"target_deg":90.00,"depth_mm":6.92,"predicted_deg":89.97}`
     expect sheet.json_at("parts.0.bends.1.depth_mm") == "3.26"
@@ -28,7 +28,7 @@ test "the angle of the die's V changes the depths, and where the sheet bottoms o
   with_server(() => {
     ann = open_shop("ann")
     parts = ["60", "120"].map(angle => bracket("135,70,60", die_angle: angle, safe_depth: "12"))
-    sheet = sheet_of(ann, submit_job(ann, parts))
+    sheet = new_sheet(ann, parts)
     expect sheet.json_at("parts.0.die.angle_deg") == "60.00"
     expect sheet.json_at("parts.0.bends.0")
       == `{"target_deg":135.00,"depth_mm":3.36,"predicted_deg":134.95}`
@@ -48,7 +48,7 @@ test "a punch that's too wide for its die pinches, but can still make a slight b
   with_server(() => {
     ann = open_shop("ann")
     wide = bracket("90,112.05,135", punch_radius: "8", v_opening: "12", shoulders: "0,0")
-    sheet = sheet_of(ann, submit_job(ann, [wide]))
+    sheet = new_sheet(ann, [wide])
     expect sheet.json_at("parts.0.bends.0")
       == `{"target_deg":90.00,"refused":"pinches","nearest_deg":112.05}`
     expect sheet.json_at("parts.0.bends.1")
@@ -73,7 +73,7 @@ test "a sheet repeats each part as it was sent" with scenarios {
     ann = open_shop("ann")
     die = `{"v_opening_mm":20.125,"shoulder_radii_mm":[3.000,0.500],"angle_deg":85.50,"safe_depth_mm":9.25}`
     sent = `"name":"lid","material":"S235","thickness_mm":2.505,"punch_radius_mm":0.800`
-    sheet = sheet_of(ann, submit_job(ann, ["\{{sent},\"die\":{die},\"targets_deg\":[180]}"]))
+    sheet = new_sheet(ann, ["\{{sent},\"die\":{die},\"targets_deg\":[180]}"])
     expect sheet.json_at("parts.0")
       == "\{{sent},\"inside_radius_mm\":0.800,\"die\":{die},"
         + `"springback_deg":1.50,"tolerance_deg":0.50,"ram_offset_mm":0.00,`
@@ -118,7 +118,7 @@ test "a job keeps the tolerance and springback of when it was sent, however long
     with scenarios {
   with_server(() => {
     (ann, owner) = (open_shop("ann"), log_in("ann"))
-    first = sheet_of(ann, submit_job(ann, [bracket("100")]))
+    first = new_sheet(ann, [bracket("100")])
     set_disk_fault(:slow(200ms))
     _ = tasks.map_index(40, _ => submit_job(ann, [bracket("135")]))
     waiting = submit_job(ann, [bracket("100")])
@@ -151,7 +151,7 @@ test "a small shop's job is done before most of a busy shop's earlier ones" with
     (busy, small) = (open_shop("ann"), open_shop("bo"))
     set_disk_fault(:slow(200ms))
     backlog = tasks.map_index(40, _ => submit_job(busy, [bracket("90"), bracket("135")]))
-    _ = sheet_of(small, submit_job(small, [bracket("90")]))
+    _ = new_sheet(small, [bracket("90")])
     expect busy.get("/jobs").body.count("queued") > 20
 
     set_disk_fault(:ok)
