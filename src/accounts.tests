@@ -1,12 +1,11 @@
 import json
 import tasks
 import server/scenarios {
-  Reply, TestClient, anonymous, as_user, becomes_true, kill, power_loss, set_disk_fault, start,
-  stored_rows, wait,
+  Reply, TestClient, anonymous, as_user, becomes_true, kill, power_loss, start, stored_rows, wait,
 }
 import ./scenes {
-  bracket, create_key, measure, new_sheet, open_shop, sheet_of, sign_up, submit_job, with_key,
-  with_server,
+  bracket, create_key, hold_backlog, measure, new_sheet, open_shop, release_backlog, sheet_of,
+  sign_up, submit_job, with_key, with_server,
 }
 
 const old_password = "acme password"
@@ -127,12 +126,10 @@ test "a shop keeps its data and its queued jobs when it changes its password" wi
     paths = ["/shop", "/materials", "/materials/S235/springback", "/jobs/{first}"]
     before = paths.map(path => owner.get(path).body)
 
-    // Solving takes no time in a scene, so a slow disk keeps these jobs queued.
-    set_disk_fault(:slow(200ms))
-    jobs = tasks.map_index(20, _ => submit_job(planner, [bracket("100")]))
+    jobs = hold_backlog(planner, 20, [bracket("100")])
     renewed = session_from(change(owner, old_password, new_password))
     expect renewed.get("/jobs").contains("queued")
-    set_disk_fault(:ok)
+    release_backlog()
 
     for job in jobs {
       expect sheet_of(renewed, job).json_at("parts.0.bends.0.depth_mm") == "6.02"
@@ -233,13 +230,11 @@ test "logging out everywhere outlasts a restart, and keeps the password and the 
     other_shop = [sign_up("bolt"), open_shop("cole")]
     expect log_out_all(anonymous()).status() == 401
 
-    // Solving takes no time in a scene, so a slow disk keeps these jobs queued.
-    set_disk_fault(:slow(200ms))
-    jobs = tasks.map_index(20, _ => submit_job(planner, [bracket("90")]))
+    jobs = hold_backlog(planner, 20, [bracket("90")])
     expect log_out_all(owner).status() == 204
     renewed = scenes.log_in("acme")
     expect renewed.get("/jobs").contains("queued")
-    set_disk_fault(:ok)
+    release_backlog()
 
     for _ in 0..2 {
       expect statuses([planner, owner, spare]) == [401, 401, 401]

@@ -1,8 +1,8 @@
 import tasks
-import server/scenarios { Reply, TestClient, kill, set_disk_fault, start }
+import server/scenarios { Reply, TestClient, kill, start }
 import ./scenes {
   bracket, expect_conflict, forget, log_in, measure, new_sheet, open_as_owner, open_shop,
-  put_material, put_offset, s235, sheet_of, submit_job, with_server,
+  put_material, put_offset, release_backlog, s235, sheet_of, submit_behind_backlog, with_server,
 }
 import ./units { Degrees }
 
@@ -275,13 +275,11 @@ test "forgetting a springback leaves a queued job as it was sent" with scenarios
   with_server(() => {
     (ann, owner) = (open_shop("ann"), log_in("ann"))
     _ = measure(ann, solved_job(ann), "100.8")
-    set_disk_fault(:slow(200ms))
-    _ = tasks.map_index(40, _ => submit_job(ann, [bracket("135")]))
-    waiting = submit_job(ann, [bracket("100")])
+    waiting = submit_behind_backlog(ann, [bracket("100")])
     expect forget(owner) == 204
     expect ann.get("/jobs/{waiting}").text_at("status") == "queued"
 
-    set_disk_fault(:ok)
+    release_backlog()
     expect sheet_of(ann, waiting).json_at("parts.0.bends.0.depth_mm") == "6.02"
   })
 }

@@ -1,9 +1,9 @@
 import tasks
-import server/scenarios { Reply, TestClient, anonymous, kill, set_disk_fault, start, stored_rows }
+import server/scenarios { Reply, TestClient, anonymous, kill, start, stored_rows }
 import ./samples { usual, v16 }
 import ./scenes {
   ask_radius, bracket, expect_conflict, job_of, log_in, measure, measurement, new_sheet, open_shop,
-  put_material, s235, sheet_of, submit_job, with_server,
+  put_material, release_backlog, s235, sheet_of, submit_behind_backlog, with_server,
 }
 import ./units { DieAngle, RamTravel }
 
@@ -112,15 +112,13 @@ test "a radius that a part gives shares its springback with the same one from a 
 test "a queued job keeps the radius of when it was sent" with scenarios {
   with_server(() => {
     (ann, owner) = (open_shop("ann", percent: "16"), log_in("ann"))
-    set_disk_fault(:slow(200ms))
-    _ = tasks.map_index(40, _ => submit_job(ann, [bracket("135")]))
-    waiting = submit_job(ann, [bracket("90")])
+    waiting = submit_behind_backlog(ann, [bracket("90")])
     put_material(owner, s235(percent: "20"))
 
     queued = ann.get("/jobs/{waiting}")
     expect queued.text_at("status") == "queued"
     expect queued.json_at("parts.0.inside_radius_mm") == "2.560"
-    set_disk_fault(:ok)
+    release_backlog()
     expect summary(sheet_of(ann, waiting)) == ["2.560", "1.50", "6.24"]
   })
 }

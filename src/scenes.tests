@@ -1,6 +1,7 @@
 // Helpers for the tests that run the real server on a simulated network, disk and clock.
 import json
-import server/scenarios { Reply, TestClient, anonymous, as_user, becomes_true }
+import tasks
+import server/scenarios { Reply, TestClient, anonymous, as_user, becomes_true, set_disk_fault }
 import ./main
 
 pub fn with_server(scene: fn()) { scenarios.run(main.main, scene) }
@@ -110,6 +111,22 @@ pub fn sheet_of(shop: TestClient, job: Str) -> Reply {
 pub fn new_sheet(shop: TestClient, parts: [Text]) -> Reply {
   sheet_of(shop, submit_job(shop, parts))
 }
+
+// Sends `count` jobs at once, and returns their ids. Solving takes no time in a scene, so this
+// slows the disk instead. That keeps most of them queued, along with the shop's next job, until
+// `release_backlog`.
+pub fn hold_backlog(shop: TestClient, count: Size, parts: [Text]) -> List<Text> {
+  set_disk_fault(:slow(200ms))
+  tasks.map_index(count, _ => submit_job(shop, parts))
+}
+
+// Sends a job that stays queued until `release_backlog`, and returns its id.
+pub fn submit_behind_backlog(shop: TestClient, parts: [Text]) -> Text {
+  _ = hold_backlog(shop, 40, [bracket("135")])
+  submit_job(shop, parts)
+}
+
+pub fn release_backlog() { set_disk_fault(:ok) }
 
 // Reports the angle of a bend on a job's first part.
 pub fn measure(shop: TestClient, job: Str, angle: Str, bend: Size = 0) -> Reply {

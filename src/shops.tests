@@ -1,8 +1,9 @@
 import tasks
-import server/scenarios { Reply, TestClient, kill, set_disk_fault, start }
+import server/scenarios { Reply, TestClient, kill, start }
 import ./scenes {
   ask_radius, bracket, create_key, expect_conflict, forget, measure, new_sheet, open_as_owner,
-  put_material, put_offset, s235, sheet_of, sign_up, submit_job, with_key, with_server,
+  put_material, put_offset, release_backlog, s235, sheet_of, sign_up, submit_behind_backlog,
+  with_key, with_server,
 }
 
 test "a shop's tolerance is half a degree until it sets its own" with scenarios {
@@ -97,14 +98,12 @@ test "a queued job keeps the offset of when it was sent" with scenarios {
   with_server(() => {
     ann = open_as_owner("ann", percent: "16")
     _ = put_offset(ann, "0.1")
-    set_disk_fault(:slow(200ms))
-    _ = tasks.map_index(40, _ => submit_job(ann, [bracket("135")]))
-    waiting = submit_job(ann, [bracket("90")])
+    waiting = submit_behind_backlog(ann, [bracket("90")])
     expect put_offset(ann, "-0.25").status() == 200
 
     queued = ann.get("/jobs/{waiting}")
     expect (queued.text_at("status"), queued.json_at("parts.0.ram_offset_mm")) == ("queued", "0.10")
-    set_disk_fault(:ok)
+    release_backlog()
     expect sheet_of(ann, waiting).json_at("parts.0.bends.0.depth_mm") == "6.34"
   })
 }

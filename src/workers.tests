@@ -1,11 +1,11 @@
 import error
 import system { FakeDisk, FakeEnv }
-import server/scenarios { set_disk_fault, stored_rows, wait }
+import server/scenarios { stored_rows, wait }
 import ./parts { Bend }
 import ./samples { usual }
 import ./scenes {
-  bracket, job_of, log_in, measure, new_sheet, open_shop, put_material, s235, sheet_of, submit_job,
-  with_server,
+  bracket, hold_backlog, job_of, log_in, measure, new_sheet, open_shop, put_material,
+  release_backlog, s235, sheet_of, submit_behind_backlog, submit_job, with_server,
 }
 
 test "a job comes back as a setup sheet" with scenarios {
@@ -113,15 +113,12 @@ test "a job that's deleted as it's solved stays deleted" with scenarios {
   })
 }
 
-// Solving takes no time in a scene, so in these two tests a slow disk stands in for it.
 test "a job keeps the tolerance and springback of when it was sent, however long it waits"
     with scenarios {
   with_server(() => {
     (ann, owner) = (open_shop("ann"), log_in("ann"))
     first = new_sheet(ann, [bracket("100")])
-    set_disk_fault(:slow(200ms))
-    _ = tasks.map_index(40, _ => submit_job(ann, [bracket("135")]))
-    waiting = submit_job(ann, [bracket("100")])
+    waiting = submit_behind_backlog(ann, [bracket("100")])
 
     expect owner.put("/shop", `{"tolerance_deg":0.01}`).status() == 200
     expect measure(ann, first.text_at("id"), "180").json_at("springback_deg") == "2.00"
@@ -137,7 +134,7 @@ test "a job keeps the tolerance and springback of when it was sent, however long
     expect queued.json_at("parts.0.bends") == `[{"target_deg":100.00}]`
     expect measure(ann, waiting, "100").text_at("error") == "no_depth"
 
-    set_disk_fault(:ok)
+    release_backlog()
     expect sheet_of(ann, waiting).json_at("parts") == first.json_at("parts")
     sheet = sheet_of(ann, later)
     expect sheet.json_at("parts.0.springback_deg") == "2.00"
@@ -149,12 +146,11 @@ test "a job keeps the tolerance and springback of when it was sent, however long
 test "a small shop's job is done before most of a busy shop's earlier ones" with scenarios {
   with_server(() => {
     (busy, small) = (open_shop("ann"), open_shop("bo"))
-    set_disk_fault(:slow(200ms))
-    backlog = tasks.map_index(40, _ => submit_job(busy, [bracket("90"), bracket("135")]))
+    backlog = hold_backlog(busy, 40, [bracket("90"), bracket("135")])
     _ = new_sheet(small, [bracket("90")])
     expect busy.get("/jobs").body.count("queued") > 20
 
-    set_disk_fault(:ok)
+    release_backlog()
     for id in backlog { _ = sheet_of(busy, id) }
   })
 }
