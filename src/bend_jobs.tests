@@ -1,5 +1,9 @@
-import server/scenarios { kill, start, stored_rows }
-import ./scenes { bracket, job_of, open_shop, submit_job, with_server }
+import tasks
+import server/scenarios { kill, start, stored_rows, wait }
+import ./scenes {
+  bracket, hold_backlog, job_of, log_in, measure, new_sheet, open_shop, put_material,
+  release_backlog, s235, sheet_of, submit_behind_backlog, submit_job, with_server,
+}
 
 test "a job is kept with its parts in order, until it's deleted" with scenarios {
   with_server(() => {
@@ -45,5 +49,79 @@ test "a part that makes no sense is refused" with scenarios {
     ] {
       expect ann.post("/jobs", job_of(parts)).status() == 400
     }
+  })
+}
+
+test "whatever fails, an accepted job is solved, and a retry doesn't add another" with scenarios {
+  set_time_limit(120s)
+  with_server(() => {
+    ann = open_shop("ann").with_header("idempotency-key", "k")
+    size = each(2, 21, 201)
+    job = job_of(List.filled_by(size, i => bracket(if i == 0 { "90" } else { "135" })))
+    first = simulate(() => {
+      reply = ann.post("/jobs", job)
+      wait(1s)
+      reply
+    })
+
+    id = ann.post("/jobs", job).text_at("id")
+    if first.end is :status(202) { expect first.text_at("id") == id }
+    expect sheet_of(ann, id).json_at("parts.1.bends.0.depth_mm") == "3.26"
+    expect ann.get("/jobs").int_at("items.size") == 1
+  })
+}
+
+test "a job that's deleted as it's solved stays deleted" with scenarios {
+  with_server(() => {
+    ann = open_shop("ann")
+    simulate(only: [], () => {
+      ids = tasks.map_index(4, _ => submit_job(ann, [bracket("90"), bracket("135")]))
+      expect tasks.map(ids, id => ann.delete("/jobs/{id}").status()) == [204, 204, 204, 204]
+      wait(1s)
+    })
+
+    expect stored_rows("jobs").is_empty() and stored_rows("parts").is_empty()
+  })
+}
+
+test "a job keeps the tolerance and springback of when it was sent, however long it waits"
+    with scenarios {
+  with_server(() => {
+    (ann, owner) = (open_shop("ann"), log_in("ann"))
+    first = new_sheet(ann, [bracket("100")])
+    waiting = submit_behind_backlog(ann, [bracket("100")])
+
+    expect owner.put("/shop", `{"tolerance_deg":0.01}`).status() == 200
+    expect measure(ann, first.text_at("id"), "180").json_at("springback_deg") == "2.00"
+    later = submit_job(ann, [bracket("100")])
+    match each("kept", "narrowed", "deleted") {
+      "narrowed" => put_material(owner, s235(lowest: "1", initial: "1", highest: "1"))
+      "deleted" => expect owner.delete("/materials/S235").status() == 204
+      else => {}
+    }
+
+    queued = ann.get("/jobs/{waiting}")
+    expect queued.text_at("status") == "queued"
+    expect queued.json_at("parts.0.bends") == `[{"target_deg":100.00}]`
+    expect measure(ann, waiting, "100").text_at("error") == "no_depth"
+
+    release_backlog()
+    expect sheet_of(ann, waiting).json_at("parts") == first.json_at("parts")
+    sheet = sheet_of(ann, later)
+    expect sheet.json_at("parts.0.springback_deg") == "2.00"
+    expect sheet.json_at("parts.0.bends.0")
+      == `{"target_deg":100.00,"refused":"between_steps","nearest_deg":99.95}`
+  })
+}
+
+test "a small shop's job is done before most of a busy shop's earlier ones" with scenarios {
+  with_server(() => {
+    (busy, small) = (open_shop("ann"), open_shop("bo"))
+    backlog = hold_backlog(busy, 40, [bracket("90"), bracket("135")])
+    _ = new_sheet(small, [bracket("90")])
+    expect busy.get("/jobs").body.count("queued") > 20
+
+    release_backlog()
+    for id in backlog { _ = sheet_of(busy, id) }
   })
 }
