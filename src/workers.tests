@@ -1,58 +1,47 @@
+// These tests run the queues and the workers with no server, so that a test decides how long a part
+// takes to solve. bend_jobs.tests follows jobs through the routes.
 import error
 import system { FakeDisk, FakeEnv }
 import ./parts { Bend }
 import ./samples { usual }
 
-// Time is simulated, so these workers take a second over each part.
-test "one part doesn't wait for another shop's backlog" with Solvers = new_solvers() {
-  part = Part { name: "", material: "S235", conditions: usual, bends: [Bend { target: 90 }] }
-  backlog = List.filled(20, part)
-  (waited, _) = tasks.race(
-    () => {
-      _ = tasks.sleep(2.5s)
-      sent = Clock.monotonic()
-      _ = solve_parts("bo", [part]) catch e { panic("{e}") }
-      Clock.monotonic() - sent
-    },
-    () => {
-      _ = tasks.all(
-        () => tasks.each_index(worker_count, _ => work_queue.worker(Solvers, solve_slowly)),
-        () => tasks.each_index(20, _ => {
-          _ = solve_parts("ann", backlog) catch _ { return }
-        }),
-      )
-    },
-  )
+// Each test gets new ones, and so an empty store.
+with Solvers = new_solvers(),
+  Env = FakeEnv {},
+  Fs, Disk, FileInfo, FileControl = FakeDisk.new(),
+  StoreOperator = KeptOperator {},
+  saved_state.Store = open_store()
 
-  // Ann has 80 parts in line, and Bo's is taken by one of the next workers to be free.
-  expect waited == 1.5s
+// Acting for a shop takes the store's operator, which can only be had as the store is opened.
+port StoreOperator {
+  set(operator: Operator)
+  get() -> Operator
 }
 
-// Many busy shops share the workers, which stretches each one's job as these slow workers do.
-test "a job that needs minutes of the workers' time is solved in one try"
-    with Solvers = new_solvers(), Fs, Disk, FileInfo, FileControl = FakeDisk.new() {
-  part = Part { name: "", material: "S235", conditions: usual, bends: [Bend { target: 90 }] }
-  with saved_state.Store = database.open() {
-    database.change(rules.no_caller(), (_, tx) => enqueue(edit tx, "job", 1_000))
-    _ = tasks.race(
-      () => { _ = tasks.sleep(251s) },
-      () => {
-        _ = tasks.all(
-          () => tasks.each_index(worker_count, _ => work_queue.worker(Solvers, solve_slowly)),
-          () => LargeJobs {}.run_calls(database, :exact, options: pacing(:large), _ => {
-            _ = solve_parts("ann", List.filled(1_000, part))
-          }),
-        )
-      },
-    )
+shared type KeptOperator { operator: Operator? = none }
 
-    expect database.jobs().count(LargeJobs {}) == 0
-  }
+KeptOperator is StoreOperator {
+  fn set(edit self, operator: Operator) { @operator = operator }
+  fn get(self) -> Operator { @operator else panic("the store is open") }
+}
+
+fn open_store() -> saved_state.OpenStore<State> {
+  opened = database.open()
+  StoreOperator.set(opened.operator())
+  opened
 }
 
 // Runs a scene beside the real queues, and workers that solve each part by `solve`.
 fn with_workers(
-  operator: Operator,
+  solve: concurrent fn(Part) -> Solution fails error.Error,
+  scene: concurrent fn() fails error.Error,
+) {
+  with_workers_fed_by(() => run_jobs(StoreOperator.get()), solve, scene)
+}
+
+// The same, but `feed` hands the workers their parts, in place of the real queues.
+fn with_workers_fed_by(
+  feed: concurrent fn() fails error.Error,
   solve: concurrent fn(Part) -> Solution fails error.Error,
   scene: concurrent fn() fails error.Error,
 ) {
@@ -61,18 +50,48 @@ fn with_workers(
     () => {
       _ = tasks.all(
         () => tasks.each_index(worker_count, _ => work_queue.worker(Solvers, solve)),
-        () => run_jobs(operator),
+        () => feed(),
       )
     },
   )
 }
 
+fn solve_at_once(part: Part) -> Solution { Solution(part) }
+
+// Time is simulated, so this costs nothing.
+fn solve_slowly(part: Part) -> Solution {
+  _ = tasks.sleep(1s)
+  Solution(part)
+}
+
+// A test's memory has no limit, so this fails instead, as a worker does when it's full.
+fn solve_without_room(_part: Part) -> Solution { fail error.other("it ran out of memory") }
+
+port BegunJobs {
+  add(name: Str)
+}
+
+shared type JobNames { names: Set<Text> = Set() }
+
+JobNames is BegunJobs {
+  fn add(edit self, name: Str) { @names.add(name) }
+}
+
+fn note_and_solve(part: Part) -> Solution {
+  BegunJobs.add(part.name)
+  solve_slowly(part)
+}
+
+fn right_angle(name: Str = "") -> Part {
+  Part { name, material: "S235", conditions: usual, bends: [Bend { target: 90 }] }
+}
+
 // Saves a job of `size` parts for each of these shops, all at one moment. A part is named for
 // its shop and job.
-fn send_jobs(operator: Operator, shops: [Text], id: Str, size: Size) {
-  bends: List<Bend> = [Bend { target: 90 }]
+fn send_jobs(shops: [Text], id: Str, size: Size) {
+  operator = StoreOperator.get()
   for shop in shops {
-    part = Part { name: "{shop}/{id}", material: "S235", conditions: usual, bends }
+    part = right_angle("{shop}/{id}")
     database.change(rules.no_caller(), (state, tx) => {
       tx.act_for(operator, shop)
       state.jobs.insert((shop, id), Private(shop, Job { created_at: tx.now }))
@@ -93,161 +112,131 @@ fn becomes_done(shop: Str, id: Str, patience: Duration) -> Bool {
   is_done(shop, id)
 }
 
-test "a one-piece job waits for about 20 parts from each busy shop at most, whatever they've sent"
-    with Solvers = new_solvers(), Fs, Disk, FileInfo, FileControl = FakeDisk.new() {
-  set_time_limit(120s)
-  (shop_count, size) = (each(1, 10, 300), each(1, 20, 21, 100))
-  busy = List.filled_by(shop_count, i => "busy {i}")
-  var opened = database.open()
-  operator = opened.operator()
-  with saved_state.Store = edit opened {
-    with_workers(operator, solve_slowly, () => {
-      for id in ["first", "second"] { send_jobs(operator, busy, id, size) }
-      _ = tasks.sleep(2.5s)
+// Earlier builds used the library's usual waits, and each job's next try is saved with it.
+fn expect_solved_after_upgrade(shortage: Duration) {
+  send_jobs(["ann"], "repair", 1)
+  _ = tasks.race(
+    () => { _ = tasks.sleep(shortage) },
+    () => SmallJobs {}.run_calls(database, :exact, _ => fail error.other("it ran out of memory")),
+  )
 
-      send_jobs(operator, ["small"], "repair", 1)
-      patience = 1s * (25 * shop_count / worker_count)
-      expect becomes_done("small", "repair", patience)
-    })
-  }
-}
-
-test "a job of 50 parts is done before any of 20 busy shops' largest"
-    with Solvers = new_solvers(), Fs, Disk, FileInfo, FileControl = FakeDisk.new() {
-  busy = List.filled_by(20, i => "busy {i}")
-  var opened = database.open()
-  operator = opened.operator()
-  with saved_state.Store = edit opened {
-    with_workers(operator, solve_slowly, () => {
-      send_jobs(operator, busy, "batch", 1_000)
-      _ = tasks.sleep(2.5s)
-
-      send_jobs(operator, ["small"], "order", 50)
-      expect becomes_done("small", "order", 3m)
-      expect not busy.any(shop => is_done(shop, "batch"))
-    })
-  }
-}
-
-port BegunJobs {
-  add(name: Str)
-}
-
-shared type JobNames { names: Set<Text> = Set() }
-
-JobNames is BegunJobs {
-  fn add(edit self, name: Str) { @names.add(name) }
-}
-
-fn note_and_solve(part: Part) -> Solution {
-  BegunJobs.add(part.name)
-  solve_slowly(part)
-}
-
-// A job's parts are in memory from when it's begun until it's done, at up to 4 KB each.
-test "at most 10,000 parts are in hand at once, however many shops are busy"
-    with BegunJobs = JobNames {},
-      Solvers = new_solvers(),
-      Fs, Disk, FileInfo, FileControl = FakeDisk.new() {
-  set_time_limit(120s)
-  (shop_count, size) = each((300, 20), (300, 100), (60, 200), (12, 1_000))
-  busy = List.filled_by(shop_count, i => "busy {i}")
-  var opened = database.open()
-  operator = opened.operator()
-  with saved_state.Store = edit opened {
-    with_workers(operator, note_and_solve, () => {
-      for id in ["first", "second"] { send_jobs(operator, busy, id, size) }
-      for _ in 0..10 {
-        _ = tasks.sleep(30s)
-        in_hand = BegunJobs.names.keys().count(name => {
-          (shop, some(id)) = name.cut('/') else panic("a part is named for its shop and job")
-          not is_done(shop, id)
-        })
-
-        expect 0 < in_hand * size <= 10_000
-      }
-    })
-  }
-}
-
-fn solve_slowly(part: Part) -> Solution {
-  _ = tasks.sleep(1s)
-  Solution(part)
-}
-
-// A test's memory has no limit, so these workers fail instead, as they do when it's full.
-fn solve_without_room(_part: Part) -> Solution { fail error.other("it ran out of memory") }
-
-test "jobs that were stuck for ten minutes are solved within a minute of a restart"
-    with Solvers = new_solvers(), Fs, Disk, FileInfo, FileControl = FakeDisk.new() {
-  var opened = database.open()
-  operator = opened.operator()
-  with saved_state.Store = edit opened {
-    with_workers(operator, solve_without_room, () => {
-      send_jobs(operator, ["ann"], "batch", 1_000)
-      _ = tasks.sleep(10m)
-      expect not is_done("ann", "batch")
-    })
-
-    with_workers(
-      operator,
-      part => Solution(part),
-      () => { expect becomes_done("ann", "batch", 1m) },
-    )
-  }
+  with_workers(solve_at_once, () => { expect becomes_done("ann", "repair", 1m) })
 }
 
 type Shortage = Int where 0 <= it <= 3_600  // in seconds
 
+test "one part doesn't wait for another shop's backlog" {
+  backlog = List.filled(20, right_angle())
+  with_workers_fed_by(
+    () => tasks.each_index(20, _ => {
+      _ = solve_parts("ann", backlog) catch _ { return }
+    }),
+    solve_slowly,
+    () => {
+      _ = tasks.sleep(2.5s)
+      sent = Clock.monotonic()
+      _ = solve_parts("bo", [right_angle()])
+
+      // Ann has 80 parts in line, and Bo's is taken by one of the next workers to be free.
+      expect Clock.monotonic() - sent == 1.5s
+    },
+  )
+}
+
+// Many busy shops share the workers, which stretches each one's job as these slow workers do.
+test "a job that needs minutes of the workers' time is solved in one try" {
+  database.change(rules.no_caller(), (_, tx) => enqueue(edit tx, "job", 1_000))
+  with_workers_fed_by(
+    () => LargeJobs {}.run_calls(database, :exact, options: pacing(:large), _ => {
+      _ = solve_parts("ann", List.filled(1_000, right_angle()))
+    }),
+    solve_slowly,
+    () => { _ = tasks.sleep(251s) },
+  )
+
+  expect database.jobs().count(LargeJobs {}) == 0
+}
+
+test "a one-piece job waits for about 20 parts from each busy shop at most, whatever they've sent" {
+  set_time_limit(120s)
+  (shop_count, size) = (each(1, 10, 300), each(1, 20, 21, 100))
+  busy = List.filled_by(shop_count, i => "busy {i}")
+  with_workers(solve_slowly, () => {
+    for id in ["first", "second"] { send_jobs(busy, id, size) }
+    _ = tasks.sleep(2.5s)
+
+    send_jobs(["small"], "repair", 1)
+    patience = 1s * (25 * shop_count / worker_count)
+    expect becomes_done("small", "repair", patience)
+  })
+}
+
+test "a job of 50 parts is done before any of 20 busy shops' largest" {
+  busy = List.filled_by(20, i => "busy {i}")
+  with_workers(solve_slowly, () => {
+    send_jobs(busy, "batch", 1_000)
+    _ = tasks.sleep(2.5s)
+
+    send_jobs(["small"], "order", 50)
+    expect becomes_done("small", "order", 3m)
+    expect not busy.any(shop => is_done(shop, "batch"))
+  })
+}
+
+// A job's parts are in memory from when it's begun until it's done, at up to 4 KB each.
+test "at most 10,000 parts are in hand at once, however many shops are busy"
+    with BegunJobs = JobNames {} {
+  set_time_limit(120s)
+  (shop_count, size) = each((300, 20), (300, 100), (60, 200), (12, 1_000))
+  busy = List.filled_by(shop_count, i => "busy {i}")
+  with_workers(note_and_solve, () => {
+    for id in ["first", "second"] { send_jobs(busy, id, size) }
+    for _ in 0..10 {
+      _ = tasks.sleep(30s)
+      in_hand = BegunJobs.names.keys().count(name => {
+        (shop, some(id)) = name.cut('/') else panic("a part is named for its shop and job")
+        not is_done(shop, id)
+      })
+
+      expect 0 < in_hand * size <= 10_000
+    }
+  })
+}
+
+test "jobs that were stuck for ten minutes are solved within a minute of a restart" {
+  with_workers(solve_without_room, () => {
+    send_jobs(["ann"], "batch", 1_000)
+    _ = tasks.sleep(10m)
+    expect not is_done("ann", "batch")
+  })
+
+  with_workers(solve_at_once, () => { expect becomes_done("ann", "batch", 1m) })
+}
+
 test "every size of job is solved within a minute of there being room, however long that took" (
   seconds: Shortage,
-) with Solvers = new_solvers(), Env = FakeEnv {}, Fs, Disk, FileInfo, FileControl = FakeDisk.new() {
+) {
   set_time_limit(120s)
   shops: List<Text> = ["ann", "bo"]
   sizes = [1, 21, 201]
-  var opened = database.open()
-  operator = opened.operator()
-  with saved_state.Store = edit opened {
-    room_at = Clock.monotonic() + 1s * seconds
-    with_workers(
-      operator,
-      part => if Clock.monotonic() < room_at { solve_without_room(part) } else { Solution(part) },
-      () => {
-        for size in sizes { send_jobs(operator, shops, "{size}", size) }
-        _ = tasks.sleep(1s * seconds + 1m)
-        expect sizes.all(size => shops.all(shop => is_done(shop, "{size}")))
-      },
-    )
-  }
-}
-
-// Earlier builds used the library's usual waits, and each job's next try is saved with it.
-fn expect_solved_after_upgrade(shortage: Duration) {
-  var opened = database.open()
-  operator = opened.operator()
-  with saved_state.Store = edit opened {
-    send_jobs(operator, ["ann"], "repair", 1)
-    _ = tasks.race(
-      () => { _ = tasks.sleep(shortage) },
-      () => SmallJobs {}.run_calls(database, :exact, _ => fail error.other("it ran out of memory")),
-    )
-
-    with_workers(
-      operator,
-      part => Solution(part),
-      () => { expect becomes_done("ann", "repair", 1m) },
-    )
-  }
+  room_at = Clock.monotonic() + 1s * seconds
+  with_workers(
+    part => if Clock.monotonic() < room_at { solve_without_room(part) } else { Solution(part) },
+    () => {
+      for size in sizes { send_jobs(shops, "{size}", size) }
+      _ = tasks.sleep(1s * seconds + 1m)
+      expect sizes.all(size => shops.all(shop => is_done(shop, "{size}")))
+    },
+  )
 }
 
 test "a job that an earlier build put off for minutes is solved within one of the upgrade" (
   seconds: Shortage,
-) with Solvers = new_solvers(), Env = FakeEnv {}, Fs, Disk, FileInfo, FileControl = FakeDisk.new() {
+) {
   set_time_limit(120s)
   expect_solved_after_upgrade(1s * seconds)
 }
 
-test "an upgrade doesn't wait for a job that was just put off by 64 s, or by ten minutes"
-    with Solvers = new_solvers(), Fs, Disk, FileInfo, FileControl = FakeDisk.new() {
+test "an upgrade doesn't wait for a job that was just put off by 64 s, or by ten minutes" {
   expect_solved_after_upgrade(each(64s, 1_024s))
 }
