@@ -324,3 +324,13 @@ test "logging out everywhere gives a guesser no more tries" with scenarios {
     expect change(scenes.log_in("acme"), "a wrong password", new_password).status() == 429
   })
 }
+
+test "logging out ends just its own session, and takes no key" with scenarios {
+  with_server(() => {
+    first = sign_up("acme")
+    (planner, second) = (with_key("acme", create_key(first)), scenes.log_in("acme"))
+    expect planner.post("/logout", "").status() == 401
+    expect second.post("/logout", "").status() == 204
+    expect statuses([second, first, planner]) == [401, 200, 200]
+  })
+}

@@ -1,8 +1,8 @@
 import tasks
 import server/scenarios { kill, start, stored_rows, wait }
 import ./scenes {
-  bracket, hold_backlog, job_of, log_in, measure, new_sheet, open_shop, put_material,
-  release_backlog, s235, sheet_of, submit_behind_backlog, submit_job, with_server,
+  bracket, expect_conflict, hold_backlog, job_of, log_in, measure, new_sheet, open_shop,
+  put_material, release_backlog, s235, sheet_of, submit_behind_backlog, submit_job, with_server,
 }
 
 test "a job is kept with its parts in order, until it's deleted" with scenarios {
@@ -123,5 +123,34 @@ test "a small shop's job is done before most of a busy shop's earlier ones" with
 
     release_backlog()
     for id in backlog { _ = sheet_of(busy, id) }
+  })
+}
+
+test "a job that's to be solved afresh needs a new idempotency key" with scenarios {
+  with_server(() => {
+    ann = open_shop("ann", percent: "16")
+    order_17 = ann.with_header("idempotency-key", "order-17")
+    first = submit_job(order_17, [bracket("90")])
+    expect_conflict(order_17.post("/jobs", job_of([bracket("120")])), "key_reused")
+
+    expect ann.delete("/jobs/{first}").status() == 204
+    expect submit_job(order_17, [bracket("90")]) == first
+    expect ann.get("/jobs/{first}").status() == 404
+    expect ann.get("/jobs").int_at("items.size") == 0
+
+    afresh = new_sheet(ann.with_header("idempotency-key", "order-18"), [bracket("90")])
+    expect afresh.text_at("id") != first
+    expect afresh.json_at("parts.0.bends.0.depth_mm") == "6.24"
+  })
+}
+
+test "an idempotency key is kept for a day" with scenarios {
+  with_server(() => {
+    ann = open_shop("ann").with_header("idempotency-key", "order-17")
+    first = submit_job(ann, [bracket("90")])
+    wait(23h + 59m)
+    expect submit_job(ann, [bracket("90")]) == first
+    wait(2m)
+    expect submit_job(ann, [bracket("90")]) != first
   })
 }

@@ -1,8 +1,9 @@
 import tasks
 import server/scenarios { Reply, TestClient, kill, start }
 import ./scenes {
-  bracket, expect_conflict, forget, log_in, measure, new_sheet, open_as_owner, open_shop,
-  put_material, put_offset, release_backlog, s235, sheet_of, submit_behind_backlog, with_server,
+  ask_radius, bracket, expect_conflict, forget, log_in, measure, new_sheet, open_as_owner,
+  open_shop, put_material, put_offset, release_backlog, s235, sheet_of, submit_behind_backlog,
+  with_server,
 }
 import ./units { Degrees }
 
@@ -72,6 +73,54 @@ test "wild measurements move springback a step each, up to its bound" with scena
     replies = simulate(only: [], () => tasks.map_index(4, _ => measure(ann, job, "180")))
     steps = replies.map(reply => (reply.int_at("measurements"), reply.json_at("springback_deg")))
     expect steps.sorted() == [(1, "2.00"), (2, "2.50"), (3, "3.00"), (4, "3.00")]
+  })
+}
+
+test "a true measurement of the same sheet wins back the right angle that a wild one cost"
+    with scenarios {
+  with_server(() => {
+    ann = open_shop("ann", percent: "16")
+    job = new_sheet(ann, [bracket("90")]).text_at("id")
+    expect measure(ann, job, "99").json_at("springback_deg") == "2.00"
+    expect new_sheet(ann, [bracket("90")]).json_at("parts.0.bends.0")
+      == `{"target_deg":90.00,"refused":"bottoms_out","nearest_deg":90.13}`
+
+    mended = measure(ann, job, "90.02")
+    expect (mended.json_at("springback_deg"), mended.int_at("measurements")) == ("1.76", 2)
+    expect new_sheet(ann, [bracket("90")]).json_at("parts.0.bends.0")
+      == `{"target_deg":90.00,"depth_mm":6.26,"predicted_deg":90.02}`
+  })
+}
+
+test "deleting a job keeps what it taught" with scenarios {
+  with_server(() => {
+    ann = open_shop("ann", percent: "16")
+    job = new_sheet(ann, [bracket("90")]).text_at("id")
+    expect measure(ann, job, "90.42").status() == 200
+    expect ann.delete("/jobs/{job}").status() == 204
+
+    list = ann.get("/materials/S235/springback")
+    expect list.json_at("items.0.springback_deg") == "1.70"
+    expect list.int_at("items.0.measurements") == 1
+    expect new_sheet(ann, [bracket("90")]).json_at("parts.0.bends.0.depth_mm") == "6.26"
+    expect measure(ann, job, "90.42").status() == 404
+  })
+}
+
+test "a negative springback is solved for, judges a trial and is learned" with scenarios {
+  with_server(() => {
+    ann = open_as_owner("ann", percent: "16")
+    put_material(ann, s235(lowest: "-2", initial: "-1", highest: "0"))
+    sheet = new_sheet(ann, [bracket("90,120,60")])
+    expect sheet.json_at("parts.0.bends")
+      == `[{"target_deg":90.00,"depth_mm":6.05,"predicted_deg":90.01},`
+        + `{"target_deg":120.00,"depth_mm":4.01,"predicted_deg":119.93},`
+        + `{"target_deg":60.00,"refused":"bottoms_out","nearest_deg":87.10}]`
+
+    job = sheet.text_at("id")
+    expect_conflict(ask_radius(ann, job, "88.50"), "too_sharp")
+    expect ask_radius(ann, job, "88.51").json_at("radius_percent") == "17.7"
+    expect measure(ann, job, "89").json_at("springback_deg") == "-1.50"
   })
 }
 
@@ -228,6 +277,28 @@ test "a new initial springback only affects setups that haven't been measured" w
   })
 }
 
+fn thicknesses(page: Reply) -> List<Text> {
+  List.filled_by(page.int_at("items.size"), i => page.json_at("items.{i}.thickness_mm"))
+}
+
+test "springbacks are listed in pages, thinnest first" with scenarios {
+  with_server(() => {
+    ann = open_shop("ann", percent: "16")
+    parts = ["3", "1", "2"].map(thickness => bracket("120", thickness: thickness))
+    job = new_sheet(ann, parts).text_at("id")
+    for part in 0..3 {
+      expect measure(ann, job, "120.5", part: part).status() == 200
+    }
+
+    path = "/materials/S235/springback"
+    first = ann.get("{path}?limit=2")
+    expect thicknesses(first) == ["1.000", "2.000"]
+    second = ann.get("{path}?limit=2&from={first.text_at("next")}")
+    expect thicknesses(second) == ["3.000"] and second.json_at("next") == "null"
+    for limit in [0, 201] { expect ann.get("{path}?limit={limit}").status() == 400 }
+  })
+}
+
 type Choice = first | second
 type PastEvent = report(material: Choice, bend: Choice, angle: Angle) | percent(Percent) | offset
 type Past = List<PastEvent> where it.size <= 8
@@ -327,6 +398,20 @@ test "a springback that's held at a bound says so, until the bound is moved" wit
     expect standing(ann.get("/materials/S235/springback"), "items.0.") == ("3.00", "false")
     falling = List.filled_by(5, _ => standing(measure(ann, job, "80")))
     expect falling[3..] == [("1.00", "false"), ("0.50", "true")]
+  })
+}
+
+test "a step of 0 counts measurements and learns nothing, which isn't being at a bound"
+    with scenarios {
+  with_server(() => {
+    ann = open_as_owner("ann", percent: "16")
+    put_material(ann, s235(step: "0"))
+    job = new_sheet(ann, [bracket("90")]).text_at("id")
+    replies = List.filled_by(2, _ => measure(ann, job, "99"))
+    expect standing(replies[1]) == ("1.50", "false") and replies[1].int_at("measurements") == 2
+
+    put_material(ann, s235(lowest: "1.5", initial: "1.5", highest: "1.5"))
+    expect standing(ann.get("/materials/S235/springback"), "items.0.") == ("1.50", "true")
   })
 }
 

@@ -128,9 +128,9 @@ pub fn submit_behind_backlog(shop: TestClient, parts: [Text]) -> Text {
 
 pub fn release_backlog() { set_disk_fault(:ok) }
 
-// Reports the angle of a bend on a job's first part.
-pub fn measure(shop: TestClient, job: Str, angle: Str, bend: Size = 0) -> Reply {
-  shop.post("/jobs/{job}/measurements", measurement(angle, bend))
+// Reports the angle that a bend came out at.
+pub fn measure(shop: TestClient, job: Str, angle: Str, bend: Size = 0, part: Size = 0) -> Reply {
+  shop.post("/jobs/{job}/measurements", measurement(angle, bend, part))
 }
 
 // Asks which percentage explains that angle.
