@@ -1,4 +1,4 @@
-// The angle that a sheet takes at each depth of the punch.
+// The angle that a sheet takes at each travel of the punch.
 //
 // The sheet curves round the nose of a punch of its inside radius, and a straight flank runs from
 // there to each of the die's shoulders. The two shoulders may differ, so each flank has its own
@@ -6,7 +6,7 @@
 import math { pi }
 import extra/dual { Dual, Elementary }
 import server/store
-import ./units { Depth, DieAngle, Opening, Radius, RamTravel, Springback, Thickness }
+import ./units { DieAngle, Hundredths, Opening, Radius, SafeDepth, Springback, Thickness, Travel }
 
 // A sheet's thickness and inside radius, and the shape of its tooling. `v_opening` is measured
 // between the corners that the V would have if its shoulders weren't rounded. The angles depend on
@@ -74,24 +74,24 @@ fn Setup.flank(self, shoulder: Radius) -> Flank {
   }
 }
 
-// The flank's tilt in radians, with the punch `depth` millimetres down.
-fn Flank.tilt<T: Elementary>(self, depth: T) -> T {
-  rise = @offset - depth  // of the nose's centre above the shoulder's
-  length = (@span * @span - depth * (2.0 * @offset - depth)).sqrt()
+// The flank's tilt in radians, once the punch has travelled that many millimetres.
+fn Flank.tilt<T: Elementary>(self, travel: T) -> T {
+  rise = @offset - travel  // of the nose's centre above the shoulder's
+  length = (@span * @span - travel * (2.0 * @offset - travel)).sqrt()
   (@offset / length).atan() - (rise / @span).atan()
 }
 
 // The inverse of `tilt`.
-fn Flank.depth_at(self, tilt: F64) -> F64 {
+fn Flank.travel_at(self, tilt: F64) -> F64 {
   @span * tilt.tan() - @offset * (1.0 / tilt.cos() - 1.0)
 }
 
-// A part's angle in degrees, and how much that changes for each millimetre of depth.
+// A part's angle in degrees, and how much that changes for each millimetre of travel.
 pub data Prediction { angle: F64, slope: F64 }
 
-// Predicts the angle that's left once the punch lifts. `depth` mustn't be past `deepest_stroke`.
-pub fn Setup.predict(self, springback: Springback, depth: Depth) -> Prediction {
-  [at] = Dual.variables([F64(depth)])
+// Predicts the angle that's left once the punch lifts. `travel` mustn't be past `deepest_stroke`.
+pub fn Setup.predict(self, springback: Springback, travel: Travel) -> Prediction {
+  [at] = Dual.variables([F64(travel)])
   loaded = @flank(@left_shoulder).tilt(at) + @flank(@right_shoulder).tilt(at)
   kept = 90.0 / (90.0 + F64(springback))
   angle = 180.0 - loaded * (kept * 180.0 / pi)
@@ -103,25 +103,25 @@ pub fn Setup.predict(self, springback: Springback, depth: Depth) -> Prediction {
 // - `pinches`: the nose would crush the sheet against a shoulder.
 pub type Limit = safe_depth | bottoms_out | pinches
 
-pub data Stroke { depth: Depth, limit: Limit }
+pub data Stroke { travel: Travel, limit: Limit }
 
 // Returns the deepest stroke that's safe, and is still an air bend.
-pub fn Setup.deepest_stroke(self, safe_depth: Depth) -> Stroke {
-  claim result.depth <= safe_depth
-  claim (result.limit is :safe_depth) == (result.depth == safe_depth)
+pub fn Setup.deepest_stroke(self, safe_depth: SafeDepth) -> Stroke {
+  claim result.travel <= safe_depth
+  claim (result.limit is :safe_depth) == (result.travel == safe_depth)
 
-  var deepest = Stroke { depth: safe_depth, limit: :safe_depth }
+  var deepest = Stroke { travel: safe_depth, limit: :safe_depth }
   for shoulder in [@left_shoulder, @right_shoulder] {
     flank = @flank(shoulder)
     pinches = flank.span < flank.offset * @face_tilt().sin()
     last_tilt = if pinches { (flank.span / flank.offset).asin() } else { @face_tilt() }
 
     // The slope is infinite at a pinch, so stop short of contact by more than rounding could add.
-    hundredths = (flank.depth_at(last_tilt) * 100.0 - 1e-6).floor().to_int()
+    hundredths = (flank.travel_at(last_tilt) * 100.0 - 1e-6).floor().to_int()
       else panic("a flank's tilt is under 90°")
-    if hundredths < deepest.depth.units {
+    if hundredths < deepest.travel.units {
       deepest = Stroke {
-        depth: RamTravel.units(hundredths),
+        travel: Hundredths.units(hundredths),
         limit: if pinches { :pinches } else { :bottoms_out },
       }
     }
@@ -130,9 +130,9 @@ pub fn Setup.deepest_stroke(self, safe_depth: Depth) -> Stroke {
   deepest
 }
 
-pub proof fn less_safe_depth_is_no_deeper(setup: Setup, less: Depth, more: Depth) {
+pub proof fn less_safe_depth_is_no_deeper(setup: Setup, less: SafeDepth, more: SafeDepth) {
   require less <= more
   claim if setup.deepest_stroke(less) returns short and setup.deepest_stroke(more) returns long {
-    short.depth <= long.depth
+    short.travel <= long.travel
   }
 }

@@ -13,7 +13,7 @@ import ./radius { Trial }
 import ./solver { Conditions }
 import ./springback { Material }
 import ./state { Learned, State, database }
-import ./units { Angle, Depth, DieAngle, Opening, Percent, Radius, Springback, Thickness }
+import ./units { Angle, DieAngle, Opening, Percent, Radius, Springback, Thickness, Travel }
 
 // A bend that's more open than this has too little springback for a protractor to tell.
 const most_open_target: Angle = 135
@@ -58,14 +58,19 @@ fn learned_view(material: Material, setup: Setup, learned: Learned) -> LearnedVi
 }
 
 // `known` is today's springback for the part's setup, and `predicted` is the angle that it gives.
-// `depth` is the punch's real travel, so no offset has a say in what's learned.
-data MeasuredBend { part: Part, material: Material, depth: Depth, known: Learned, predicted: Angle }
+data MeasuredBend {
+  part: Part,
+  material: Material,
+  travel: Travel,
+  known: Learned,
+  predicted: Angle,
+}
 
 // Finds the bend that was measured, and refuses one that nothing can be learned from.
 fn measured_bend(state: State, viewer: Viewer, id: Str, sent: Measurement) -> MeasuredBend {
   part = error.found(viewer.part(state, id, sent.part))
   bend = error.found(part.bends.get(sent.bend))
-  some(:solved(depth, _)) =
+  some(:solved(travel, _)) =
     bend.outcome else fail error.conflict("That bend hasn't been given a depth.", code: "no_depth")
   material = viewer.material(state, part.material)
     else fail error.conflict("That part's material has been deleted.", code: "unknown_material")
@@ -74,7 +79,7 @@ fn measured_bend(state: State, viewer: Viewer, id: Str, sent: Measurement) -> Me
   // piece that's measured.
   known = viewer.learned(state, part.material, part.conditions.setup)
     else Learned { springback: material.initial, measurements: 0 }
-  predicted = Conditions { ..part.conditions, springback: known.springback }.predicted(depth)
+  predicted = Conditions { ..part.conditions, springback: known.springback }.predicted(travel)
   if predicted == 180 {
     fail error.conflict("That bend leaves the sheet flat, with no springback.", code: "not_bent")
   }
@@ -83,7 +88,7 @@ fn measured_bend(state: State, viewer: Viewer, id: Str, sent: Measurement) -> Me
     fail error.conflict("That bend is too slight to show its springback.", code: "too_slight")
   }
 
-  MeasuredBend { part, material, depth, known, predicted }
+  MeasuredBend { part, material, travel, known, predicted }
 }
 
 // What a measurement or a trial is judged by doesn't depend on any shop's present settings.
@@ -148,7 +153,7 @@ fn find_radius(caller: SignedIn<Text>, request: Request, id: Str, sent: Measurem
     trial = Trial {
       conditions,
       highest_springback: bend.material.highest,
-      depth: bend.depth,
+      travel: bend.travel,
       measured: sent.angle_deg,
     }
 

@@ -19,14 +19,14 @@ pub fn Part.is_solved(self) -> Bool { @bends.all(bend => bend.outcome is not non
 
 pub fn Part.is_unsolved(self) -> Bool { @bends.all(bend => bend.outcome is none) }
 
-// Whether each travel and its setting are within the safe depth, and its angle within the
+// Whether each travel and its depth are within the safe depth, and its angle within the
 // tolerance.
 pub fn Part.is_within_limits(self) -> Bool {
   Conditions { safe_depth, tolerance, .. } = @conditions
   @bends.all(bend => {
-    some(:solved(depth, predicted)) = bend.outcome else return true
-    depth <= safe_depth
-      and @conditions.ram_setting(depth) <= safe_depth
+    some(:solved(travel, predicted)) = bend.outcome else return true
+    travel <= safe_depth
+      and @conditions.depth_for(travel) <= safe_depth
       and bend.target - tolerance <= predicted <= bend.target + tolerance
   })
 }

@@ -1,7 +1,7 @@
 // The inside radius that a sheet takes in a V, and how a trial bend shows a material's percentage.
 import ./geometry { Setup }
 import ./solver { Conditions }
-import ./units { Angle, Degrees, Depth, Percent, Radius, Springback }
+import ./units { Angle, Degrees, Percent, Radius, Springback, Travel }
 
 // The same sheet and tooling, with the inside radius of a material that has this percentage.
 pub fn at_percent(setup: Setup, percent: Percent) -> Setup {
@@ -19,11 +19,11 @@ pub spec fn has_radius_for(setup: Setup, percent: Percent) -> Bool {
   setup.inside_radius.units == max((millionths + 500) / 1_000, setup.punch_radius.units)
 }
 
-// A bend that was made at `depth` and then measured. Its conditions' inside radius is ignored.
+// A bend that was made with `travel` and then measured. Its conditions' inside radius is ignored.
 pub data Trial {
   conditions: Conditions,
   highest_springback: Springback,
-  depth: Depth,
+  travel: Travel,
   measured: Angle,
 }
 
@@ -127,19 +127,19 @@ fn Trial.best_fit(self) -> Fit? {
   best
 }
 
-// Returns none if the sheet would have bottomed out or pinched before the trial's depth.
+// Returns none if the sheet would have bottomed out or pinched within the trial's travel.
 fn Trial.fit_at(self, percent: Percent) -> Fit? {
   spec bent = at_percent(@conditions.setup, percent)
 
-  claim (result is none) == (bent.deepest_stroke(@depth).limit is :bottoms_out | :pinches)
+  claim (result is none) == (bent.deepest_stroke(@travel).limit is :bottoms_out | :pinches)
   claim if result is some(fit) {
     (fit.percent, fit.inside_radius) == (percent, bent.inside_radius)
-      and fit.predicted == Conditions { ..@conditions, setup: bent }.predicted(@depth)
+      and fit.predicted == Conditions { ..@conditions, setup: bent }.predicted(@travel)
   }
 
   setup = at_percent(@conditions.setup, percent)
-  if setup.deepest_stroke(@depth).depth < @depth { return none }
-  predicted = Conditions { ..@conditions, setup }.predicted(@depth)
+  if setup.deepest_stroke(@travel).travel < @travel { return none }
+  predicted = Conditions { ..@conditions, setup }.predicted(@travel)
   Fit { percent, inside_radius: setup.inside_radius, predicted }
 }
 

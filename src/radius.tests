@@ -5,7 +5,7 @@ import ./scenes {
   ask_radius, bracket, expect_conflict, job_of, log_in, measure, measurement, new_sheet, open_shop,
   put_material, release_backlog, s235, sheet_of, submit_behind_backlog, with_server,
 }
-import ./units { DieAngle, RamTravel }
+import ./units { DieAngle, Hundredths }
 
 test "a radius is a share of the opening with halves going up, or the punch's if that's larger" {
   expect at_percent(v16, 16).inside_radius == 2.56
@@ -282,19 +282,19 @@ test "the angle off the die's faces is rounded with halves going up" {
   ]
   for (die_angle, highest_springback, angle) in cases {
     conditions = Conditions { ..usual, setup: Setup { ..v16, die_angle } }
-    expect Trial { conditions, highest_springback, depth: 0, measured: 0 }.angle_off_the_faces()
+    expect Trial { conditions, highest_springback, travel: 0, measured: 0 }.angle_off_the_faces()
       == angle
   }
 }
 
 test "a percentage at which the sheet would have bottomed out doesn't explain a trial" {
-  trial = Trial { conditions: usual, highest_springback: 3, depth: 6.92, measured: 92 }
+  trial = Trial { conditions: usual, highest_springback: 3, travel: 6.92, measured: 92 }
   expect trial.fit_at(6.8) is not none and trial.fit_at(16) is none
 }
 
 test "the smallest percentage wins a tie" {
-  // At this depth, 14.4% gives 117.00° and 14.5% gives 116.96°.
-  trial = Trial { conditions: usual, highest_springback: 3, depth: 4.36, measured: 116.98 }
+  // At this travel, 14.4% gives 117.00° and 14.5% gives 116.96°.
+  trial = Trial { conditions: usual, highest_springback: 3, travel: 4.36, measured: 116.98 }
   expect trial.fit_at(14.5)?.predicted == 116.96
   expect trial.find_percent() == :found(Fit { percent: 14.4, inside_radius: 2.304, predicted: 117 })
 }
@@ -307,15 +307,15 @@ test "a sheet that was bent at some percentage is explained by it, or by a small
   // The first has a sharp punch, so that the percentage decides.
   punch_radius: Radius = each(0, conditions.setup.punch_radius)
   setup = at_percent(Setup { ..conditions.setup, punch_radius }, percent)
-  depth = RamTravel.units(setup.deepest_stroke(1000).depth.units * Int(share) / 255)
-  measured = Conditions { ..conditions, setup }.predicted(depth)
+  travel = Hundredths.units(setup.deepest_stroke(1000).travel.units * Int(share) / 255)
+  measured = Conditions { ..conditions, setup }.predicted(travel)
   sent = Conditions { ..conditions, setup: Setup { ..conditions.setup, punch_radius } }
-  trial = Trial { conditions: sent, highest_springback: conditions.springback, depth, measured }
+  trial = Trial { conditions: sent, highest_springback: conditions.springback, travel, measured }
   match trial.find_percent() {
     :found(fit) => expect fit.predicted == measured and fit.percent <= percent
     :punch_decides => {
       wrapped = Conditions { ..conditions, setup: Setup { ..setup, inside_radius: punch_radius } }
-      expect wrapped.predicted(depth) == measured
+      expect wrapped.predicted(travel) == measured
     }
     :too_sharp => {
       sharpest_bend = 180.0 - F64(setup.die_angle)

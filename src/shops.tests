@@ -115,14 +115,14 @@ test "an offset takes neither a sheet's depth nor the punch past the safe depth"
     plain = sheet_at(ann, "0", [bracket("90", safe_depth: "6.2")])
     expect plain.json_at("parts.0.bends.0") == refusal
 
-    // The right angle's travel of 6.24 is safe here, but its setting of 6.34 isn't.
+    // The right angle's travel of 6.24 is safe here, but its depth of 6.34 isn't.
     parts = [bracket("90,90.53", safe_depth: "6.3"), bracket("90", safe_depth: "6.34")]
     short = sheet_at(ann, "0.1", parts)
     expect short.json_at("parts.0.bends.0") == refusal
     expect short.json_at("parts.0.bends.1.depth_mm") == "6.30"
     expect short.json_at("parts.1.bends.0.depth_mm") == "6.34"
 
-    // Here its setting of 5.99 is safe, but its travel isn't.
+    // Here its depth of 5.99 is safe, but its travel isn't.
     far = sheet_at(ann, "-0.25", [bracket("90,90.53", safe_depth: "6.2")])
     expect far.json_at("parts.0.bends.0") == refusal
     expect far.json_at("parts.0.bends.1.depth_mm") == "5.95"
@@ -141,8 +141,7 @@ test "a ram that can't reach the sheet within the safe depth can only leave it f
   })
 }
 
-test "measurements and trials go by the real travel, and all offsets share a springback"
-    with scenarios {
+test "measurements and trials go by the travel, and all offsets share a springback" with scenarios {
   with_server(() => {
     (ann, part) = (open_as_owner("ann", percent: "16"), bracket("90,120,178,60"))
     a = sheet_at(ann, "0.1", [part]).text_at("id")

@@ -1,14 +1,14 @@
 import ./samples { usual }
-import ./units { Degrees }
+import ./units { Degrees, Hundredths }
 
-// The depths are worked out by hand, from the formula for a die whose shoulders are alike.
-test "usual bends get their depths" {
+// The travels are worked out by hand, from the formula for a die whose shoulders are alike.
+test "usual bends get their travels" {
   expect usual.solve(90) == :solved(6.92, 89.97)
   expect usual.solve(135) == :solved(3.26, 135)
   expect usual.solve(180) == :solved(0, 180)
 }
 
-test "more springback takes more depth" {
+test "more springback takes more travel" {
   :solved(plain, _) = usual.solve(100) else panic("it's in reach")
   :solved(springy, _) = Conditions { ..usual, springback: 5 }.solve(100) else panic("it's in reach")
   expect springy > plain
@@ -43,13 +43,13 @@ test "the nearest angle isn't rounded to one that's out of reach" {
   expect conditions.solve(172.17) == :solved(0.31, 172.16)
 }
 
-test "the solver agrees with trying every depth" (conditions: Conditions, target: Angle) {
+test "the solver agrees with trying every travel" (conditions: Conditions, target: Angle) {
   set_time_limit(120s)
-  expect_best_of_every_depth(conditions, target)
+  expect_best_of_every_travel(conditions, target)
 }
 
 // Generated targets seldom fall between two steps, or beside the last one that can be set.
-test "the solver agrees with trying every depth, around the end of the stroke" {
+test "the solver agrees with trying every travel, around the end of the stroke" {
   conditions = Conditions {
     ..usual,
     safe_depth: 6.9,
@@ -58,29 +58,29 @@ test "the solver agrees with trying every depth, around the end of the stroke" {
   }
 
   for target in 9_000..=9_200 {
-    expect_best_of_every_depth(conditions, Degrees.units(target))
+    expect_best_of_every_travel(conditions, Degrees.units(target))
   }
 }
 
-fn expect_best_of_every_depth(conditions: Conditions, target: Angle) {
+fn expect_best_of_every_travel(conditions: Conditions, target: Angle) {
   deepest = conditions.setup.deepest_stroke(conditions.safe_depth)
 
-  // A travel can't be used if its setting is past the safe depth, but a sheet can always stay flat.
+  // A travel can't be used if its depth is past the safe depth, but a sheet can always stay flat.
   travels = List
-    .filled_by(deepest.depth.units + 1, step => RamTravel.units(step))
+    .filled_by(deepest.travel.units + 1, step => Hundredths.units(step))
     .filter(travel => travel == 0 or travel + conditions.ram_offset <= conditions.safe_depth)
   angles = travels.map(travel => conditions.setup.predict(conditions.springback, travel).angle)
 
-  best = angles.find_min_by(angle => (angle - F64(target)).abs()) else panic("0 is a depth")
+  best = angles.find_min_by(angle => (angle - F64(target)).abs()) else panic("0 is a travel")
   hundredths = angles[best] * 100.0
   miss = (hundredths - F64(target.units)).abs()
 
   match conditions.solve(target) {
-    :solved(depth, predicted) => {
-      expect depth.units == best and (F64(predicted.units) - hundredths).abs() <= 0.5
+    :solved(travel, predicted) => {
+      expect travel.units == best and (F64(predicted.units) - hundredths).abs() <= 0.5
       expect miss <= F64(conditions.tolerance.units) + 0.5
-      expect any step in 0..=deepest.depth.units {
-        conditions.setup.predict(conditions.springback, RamTravel.units(step)).angle <= F64(target)
+      expect any step in 0..=deepest.travel.units {
+        conditions.setup.predict(conditions.springback, Hundredths.units(step)).angle <= F64(target)
       }
     }
     :refused(:too_sharp(_), nearest) => {
@@ -103,11 +103,11 @@ test "going deeper never opens the angle, and rounding never crosses a target" (
   set_time_limit(120s)
   conditions = Conditions { ..usual, setup, springback }
   var above: Angle = 180
-  for step in 0..=setup.deepest_stroke(1000).depth.units {
-    depth = RamTravel.units(step)
-    angle = conditions.predicted(depth)
+  for step in 0..=setup.deepest_stroke(1000).travel.units {
+    travel = Hundredths.units(step)
+    angle = conditions.predicted(travel)
     expect angle <= above
-    expect F64(angle - 0.01) < conditions.angle_at(depth) < F64(angle + 0.01)
+    expect F64(angle - 0.01) < conditions.angle_at(travel) < F64(angle + 0.01)
     above = angle
   }
 }
@@ -116,7 +116,7 @@ test "going deeper never opens the angle, and rounding never crosses a target" (
 test "every target in reach gets a depth, exactly if some depth is in tolerance" {
   set_time_limit(120s)
   conditions = Conditions { ..usual, tolerance: each(0.01, 0.03, 0.05, 0.08) }
-  angles = Set.of(List.filled_by(697, step => conditions.predicted(RamTravel.units(step)).units))
+  angles = Set.of(List.filled_by(697, step => conditions.predicted(Hundredths.units(step)).units))
   slack = conditions.tolerance.units
   for target in 8_957..=18_000 {
     can_be_met = any angle in target - slack..=target + slack { angles.has(angle) }
@@ -180,19 +180,19 @@ test "an offset only shifts a depth, unless that takes it past the safe depth" (
   plain = Conditions { ..conditions, ram_offset: 0 }.solve(target)
   if plain is :solved(travel, _) and travel + conditions.ram_offset <= conditions.safe_depth {
     expect conditions.solve(target) == plain
-    expect conditions.ram_setting(travel) == travel + conditions.ram_offset
+    expect conditions.depth_for(travel) == travel + conditions.ram_offset
   }
 }
 
-// Generated safe depths seldom land this close to a bend's setting.
-test "a bend is refused for its offset exactly if its setting would pass the safe depth" {
+// Generated safe depths seldom land this close to a bend's depth.
+test "a bend is refused for its offset exactly if its depth would pass the safe depth" {
   offset = Conditions { ..usual, ram_offset: each(0.01, 0.1, 2) }
   for target in [Degrees(90), 100, 120, 178] {
     :solved(travel, predicted) = usual.solve(target) else panic("it's in reach")
-    setting = travel + offset.ram_offset
-    expect Conditions { ..offset, safe_depth: setting }.solve(target) == :solved(travel, predicted)
+    depth = travel + offset.ram_offset
+    expect Conditions { ..offset, safe_depth: depth }.solve(target) == :solved(travel, predicted)
 
-    shallow = Conditions { ..offset, safe_depth: setting - 0.01 }
+    shallow = Conditions { ..offset, safe_depth: depth - 0.01 }
     :refused(:too_sharp(:safe_depth), nearest) = shallow.solve(target) else panic("it's too deep")
     expect shallow.solve(nearest) is :solved(deepest, _) and deepest == travel - 0.01
   }

@@ -1,6 +1,6 @@
 import ./samples { steel, usual }
 import ./solver { Conditions }
-import ./units { Depth }
+import ./units { Travel }
 
 test "springback moves by half the miss, as far as the step and the bounds allow" {
   expect steel.learn(1.5, 90, 90) == 1.5
@@ -14,12 +14,12 @@ test "springback moves by half the miss, as far as the step and the bounds allow
 
 test "true measurements lead to the true springback" (actual: Springback, initial: Springback) {
   material = Material { lowest: -10, initial, highest: 45, max_step: 1 }
-  depth: Depth = each(3.0, 5.0, 6.9)
-  measured = Conditions { ..usual, springback: actual }.predicted(depth)
+  travel: Travel = each(3.0, 5.0, 6.9)
+  measured = Conditions { ..usual, springback: actual }.predicted(travel)
 
   var springback = initial, miss: Degrees = 180
   for _ in 0..100 {
-    predicted = Conditions { ..usual, springback }.predicted(depth)
+    predicted = Conditions { ..usual, springback }.predicted(travel)
     expect (measured - predicted).abs() <= miss  // No measurement makes it worse.
     miss = (measured - predicted).abs()
     springback = material.learn(springback, predicted, measured)

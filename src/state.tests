@@ -3,7 +3,7 @@
 import ./parts { Bend }
 import ./samples { steel, usual, v16 }
 import ./solver { Conditions, Outcome }
-import ./units { Depth, Millimetres }
+import ./units { Millimetres, Travel }
 
 // Returns whether the rules let `shop` make this edit to Ann's rows. She has `steel`, and has
 // learned a springback of 2.75 for it on `v16`.
@@ -191,8 +191,8 @@ test "a saved depth is within its part's safe depth and tolerance" {
   }
 }
 
-test "neither a saved travel nor its setting is past the safe depth, whatever the offset" {
-  choices: [(RamOffset, Depth); 2] = [(0.1, 7.9), (-0.1, 8)]
+test "neither a saved travel nor its depth is past the safe depth, whatever the offset" {
+  choices: [(RamOffset, Travel); 2] = [(0.1, 7.9), (-0.1, 8)]
   for (ram_offset, deepest) in choices {
     conditions = Conditions { ..usual, ram_offset }
     broken = [deepest, deepest + 0.01].map(travel => broken_by(:absent, state => {

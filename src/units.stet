@@ -25,13 +25,20 @@ pub type Opening = Millimetres where 1 <= it <= 1000
 pub type Percent = Decimal(1) where 0 <= it <= 50
 
 // The ram moves in hundredths of a millimetre.
-pub type RamTravel = Decimal(2)
+pub type Hundredths = Decimal(2)
 
-// How far the punch has gone since it first touched the sheet. This is real travel, with no offset.
-pub type Depth = RamTravel where 0 <= it <= 1000
+// How far the punch goes after it first touches the sheet.
+pub type Travel = Hundredths where 0 <= it <= 1000
 
 // How far short of its setting the ram stops. It's negative for a ram that goes too far.
-pub type RamOffset = RamTravel where -2 <= it <= 2
+pub type RamOffset = Hundredths where -2 <= it <= 2
+
+// The number on a sheet, which is typed into the press. It's a travel plus the ram's offset, so it
+// may be below zero.
+pub type Depth = Hundredths
+
+// A die's limit, which neither a travel nor its depth may pass.
+pub type SafeDepth = Hundredths where 0 <= it <= 1000
 
 // Converts a predicted angle, which the geometry keeps between flat and folded.
 pub fn to_angle(degrees: F64, rounding: Round) -> Angle {

@@ -6,7 +6,7 @@ import ./radius
 import ./solver { Conditions, Refusal }
 import ./state { Job, MaterialName }
 import ./units {
-  Angle, Depth, DieAngle, Opening, Percent, Radius, RamOffset, RamTravel, Springback, Thickness,
+  Angle, Depth, DieAngle, Opening, Percent, Radius, RamOffset, SafeDepth, Springback, Thickness,
   Tolerance,
 }
 
@@ -35,7 +35,7 @@ pub data Die {
   v_opening_mm: Opening,
   shoulder_radii_mm: [Radius; 2],
   angle_deg: DieAngle = 88,
-  safe_depth_mm: Depth,
+  safe_depth_mm: SafeDepth,
 }
   where shoulder_radii_mm.all(radius => radius <= v_opening_mm),
     "can't have a shoulder radius that's larger than its opening"
@@ -80,7 +80,7 @@ pub type Reason = past_safe_depth | bottoms_out | pinches | between_steps
 // Once its job is done, a bend has either the second and third fields or the last two.
 pub data BendView {
   target_deg: Angle,
-  depth_mm: RamTravel? = none,  // with the offset, so it may be below zero
+  depth_mm: Depth? = none,
   predicted_deg: Angle? = none,
   refused: Reason? = none,
   nearest_deg: Angle? = none,
@@ -126,7 +126,7 @@ spec fn BendView.shows(self, bend: Bend, conditions: Conditions) -> Bool {
   (answer, refusal) = ((@depth_mm, @predicted_deg), (@refused, @nearest_deg))
   @target_deg == bend.target and match bend.outcome {
     some(:solved(travel, angle)) =>
-      answer == (conditions.ram_setting(travel), angle) and refusal is (none, none)
+      answer == (conditions.depth_for(travel), angle) and refusal is (none, none)
     some(:refused(why, nearest)) => answer is (none, none) and refusal == (reason(why), nearest)
     none => answer is (none, none) and refusal is (none, none)
   }
@@ -140,7 +140,7 @@ fn bend_view(bend: Bend, conditions: Conditions) -> BendView {
     none => BendView { target_deg }
     some(:solved(travel, predicted_deg)) => BendView {
       target_deg,
-      depth_mm: conditions.ram_setting(travel),
+      depth_mm: conditions.depth_for(travel),
       predicted_deg,
     }
     some(:refused(why, nearest_deg)) => BendView { target_deg, refused: reason(why), nearest_deg }
