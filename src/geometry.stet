@@ -61,8 +61,8 @@ pub fn Setup.either_way_round(self) -> Setup {
 
 // One side of the sheet. The punch's nose and the shoulder are circles, and the flank touches both.
 // - `span`: how far the shoulder's centre is to the side of the nose's.
-// - `offset`: how far apart those centres are across the flank, which is both radii and the sheet.
-type Flank { span: F64, offset: F64 }
+// - `gap`: how far apart those centres are across the flank, which is both radii and the sheet.
+type Flank { span: F64, gap: F64 }
 
 // How steep the faces of the V are, in radians.
 fn Setup.face_tilt(self) -> F64 { (90.0 - F64(@die_angle) / 2.0).to_radians() }
@@ -70,21 +70,19 @@ fn Setup.face_tilt(self) -> F64 { (90.0 - F64(@die_angle) / 2.0).to_radians() }
 fn Setup.flank(self, shoulder: Radius) -> Flank {
   Flank {
     span: F64(@v_opening) / 2.0 + F64(shoulder) * (@face_tilt() / 2.0).tan(),
-    offset: F64(@inside_radius) + F64(@thickness) + F64(shoulder),
+    gap: F64(@inside_radius) + F64(@thickness) + F64(shoulder),
   }
 }
 
 // The flank's tilt in radians, once the punch has travelled that many millimetres.
 fn Flank.tilt<T: Elementary>(self, travel: T) -> T {
-  rise = @offset - travel  // of the nose's centre above the shoulder's
-  length = (@span * @span - travel * (2.0 * @offset - travel)).sqrt()
-  (@offset / length).atan() - (rise / @span).atan()
+  rise = @gap - travel  // of the nose's centre above the shoulder's
+  length = (@span * @span - travel * (2.0 * @gap - travel)).sqrt()
+  (@gap / length).atan() - (rise / @span).atan()
 }
 
 // The inverse of `tilt`.
-fn Flank.travel_at(self, tilt: F64) -> F64 {
-  @span * tilt.tan() - @offset * (1.0 / tilt.cos() - 1.0)
-}
+fn Flank.travel_at(self, tilt: F64) -> F64 { @span * tilt.tan() - @gap * (1.0 / tilt.cos() - 1.0) }
 
 // A part's angle in degrees, and how much that changes for each millimetre of travel.
 pub data Prediction { angle: F64, slope: F64 }
@@ -113,8 +111,8 @@ pub fn Setup.deepest_stroke(self, safe_depth: SafeDepth) -> Stroke {
   var deepest = Stroke { travel: safe_depth, limit: :safe_depth }
   for shoulder in [@left_shoulder, @right_shoulder] {
     flank = @flank(shoulder)
-    pinches = flank.span < flank.offset * @face_tilt().sin()
-    last_tilt = if pinches { (flank.span / flank.offset).asin() } else { @face_tilt() }
+    pinches = flank.span < flank.gap * @face_tilt().sin()
+    last_tilt = if pinches { (flank.span / flank.gap).asin() } else { @face_tilt() }
 
     // The slope is infinite at a pinch, so stop short of contact by more than rounding could add.
     hundredths = (flank.travel_at(last_tilt) * 100.0 - 1e-6).floor().to_int()

@@ -1,4 +1,5 @@
 // Finds the travel and the depth for a target angle, or says why there's none.
+import server/store
 import ./geometry { Limit, Setup }
 import ./units {
   Angle, Depth, Hundredths, RamOffset, SafeDepth, Springback, Tolerance, Travel, to_angle,
@@ -19,9 +20,12 @@ pub fn Conditions.depth_for(self, travel: Travel) -> Depth {
   travel + @ram_offset
 }
 
-// - `too_sharp`: even the deepest stroke leaves the angle more open than the target.
+// - `out_of_reach`: even the deepest stroke leaves the angle more open than the target.
 // - `between_steps`: the target lies between two of the ram's steps, and neither is in tolerance.
-pub type Refusal = too_sharp(Limit) | between_steps
+pub type Refusal = out_of_reach(Limit) | between_steps
+
+// Sheets are saved with this case's old name.
+pub Refusal is store.Row { out_of_reach as "too_sharp" }
 
 pub type Outcome =
   | solved(travel: Travel, predicted: Angle)
@@ -82,8 +86,8 @@ fn Conditions.solve_travel(self, target: Angle) -> Outcome {
   claim if result is :solved(travel, _) { @is_beside_target(travel, target) }
 
   // A bend is refused only for the reason that's given.
-  claim (result is :refused(:too_sharp(_), _)) == @falls_short(deepest.travel, target)
-  claim if result is :refused(:too_sharp(limit), nearest) {
+  claim (result is :refused(:out_of_reach(_), _)) == @falls_short(deepest.travel, target)
+  claim if result is :refused(:out_of_reach(limit), nearest) {
     limit == deepest.limit and nearest == @sharpest(deepest.travel)
   }
 
@@ -115,7 +119,7 @@ fn Conditions.solve_travel(self, target: Angle) -> Outcome {
 
   stroke = @setup.deepest_stroke(@safe_depth)
   if @falls_short(stroke.travel, target) {
-    return :refused(:too_sharp(stroke.limit), @sharpest(stroke.travel))
+    return :refused(:out_of_reach(stroke.limit), @sharpest(stroke.travel))
   }
 
   // The tolerance applies to the rounded angle, so in a near tie it could admit only `other`.

@@ -14,11 +14,11 @@ test "more springback takes more travel" {
   expect springy > plain
 }
 
-test "a bend that's too sharp is refused, even if the deepest stroke is within tolerance" {
+test "a bend that's out of reach is refused, even if the deepest stroke is within tolerance" {
   shallow = Conditions { ..usual, safe_depth: 6.9 }
-  expect shallow.solve(90) == :refused(:too_sharp(:safe_depth), 90.18)
+  expect shallow.solve(90) == :refused(:out_of_reach(:safe_depth), 90.18)
   expect shallow.solve(90.18) == :solved(6.9, 90.17)
-  expect usual.solve(0) == :refused(:too_sharp(:bottoms_out), 89.57)
+  expect usual.solve(0) == :refused(:out_of_reach(:bottoms_out), 89.57)
 }
 
 test "a bend is refused if the ram's steps are too coarse for the tolerance" {
@@ -83,7 +83,7 @@ fn expect_best_of_every_travel(conditions: Conditions, target: Angle) {
         conditions.setup.predict(conditions.springback, Hundredths.units(step)).angle <= F64(target)
       }
     }
-    :refused(:too_sharp(_), nearest) => {
+    :refused(:out_of_reach(_), nearest) => {
       expect angles.all(angle => angle > F64(target))
       expect 0.0 <= F64(nearest.units) - hundredths < 1.0
     }
@@ -193,7 +193,8 @@ test "a bend is refused for its offset exactly if its depth would pass the safe 
     expect Conditions { ..offset, safe_depth: depth }.solve(target) == :solved(travel, predicted)
 
     shallow = Conditions { ..offset, safe_depth: depth - 0.01 }
-    :refused(:too_sharp(:safe_depth), nearest) = shallow.solve(target) else panic("it's too deep")
+    :refused(:out_of_reach(:safe_depth), nearest) =
+      shallow.solve(target) else panic("it's too deep")
     expect shallow.solve(nearest) is :solved(deepest, _) and deepest == travel - 0.01
   }
 }

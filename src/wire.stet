@@ -148,8 +148,8 @@ fn bend_view(bend: Bend, conditions: Conditions) -> BendView {
 }
 
 table reason(refusal: Refusal) -> Reason {
-  :too_sharp(:safe_depth)  => :past_safe_depth
-  :too_sharp(:bottoms_out) => :bottoms_out
-  :too_sharp(:pinches)     => :pinches
-  :between_steps           => :between_steps
+  :out_of_reach(:safe_depth)  => :past_safe_depth
+  :out_of_reach(:bottoms_out) => :bottoms_out
+  :out_of_reach(:pinches)     => :pinches
+  :between_steps              => :between_steps
 }
