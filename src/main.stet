@@ -16,6 +16,7 @@ import ./accounts
 import ./bend_jobs
 import ./join_code
 import ./keys
+import ./learned
 import ./materials
 import ./measurements
 import ./shops
@@ -44,6 +45,7 @@ fn add_routes(edit router: http.Router<Text>) {
   materials.add_routes(edit router)
   bend_jobs.add_routes(edit router)
   measurements.add_routes(edit router)
+  learned.add_routes(edit router)
   workers.start(edit router)
   router.health("/healthz", () => true)
 }

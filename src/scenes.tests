@@ -112,6 +112,20 @@ pub fn new_sheet(shop: TestClient, parts: [Text]) -> Reply {
   sheet_of(shop, submit_job(shop, parts))
 }
 
+// The same, once the shop has this offset.
+pub fn sheet_at(owner: TestClient, offset: Str, parts: [Text]) -> Reply {
+  expect put_offset(owner, offset).status() == 200
+  new_sheet(owner, parts)
+}
+
+// Returns the id of a job that's done, and whose first bend is predicted at 99.97°.
+pub fn solved_job(shop: TestClient) -> Text { new_sheet(shop, [bracket("100,45")]).text_at("id") }
+
+// The springback that a new job of this part gets.
+pub fn springback_for(shop: TestClient, part: Str) -> Text {
+  new_sheet(shop, [part]).json_at("parts.0.springback_deg")
+}
+
 // Sends `count` jobs at once, and returns their ids. Solving takes no time in a scene, so this
 // slows the disk instead. That keeps most of them queued, along with the shop's next job, until
 // `release_backlog`.

@@ -1,9 +1,8 @@
 import tasks
-import server/scenarios { Reply, TestClient, kill, start }
+import server/scenarios { kill, start }
 import ./scenes {
-  ask_radius, bracket, create_key, expect_conflict, forget, measure, new_sheet, open_as_owner,
-  put_material, put_offset, release_backlog, s235, sheet_of, sign_up, submit_behind_backlog,
-  with_key, with_server,
+  ask_radius, bracket, expect_conflict, measure, new_sheet, open_as_owner, put_offset,
+  release_backlog, sheet_at, sheet_of, sign_up, submit_behind_backlog, with_server,
 }
 
 test "a shop's tolerance is half a degree until it sets its own" with scenarios {
@@ -65,11 +64,6 @@ test "a tolerance that's put at the same time doesn't undo a new offset" with sc
     _ = simulate(only: [], () => tasks.map_index(3, i => ann.put("/shop", bodies[i % 2])))
     expect ann.get("/shop").body == `{"tolerance_deg":0.25,"ram_offset_mm":0.10}`
   })
-}
-
-fn sheet_at(owner: TestClient, offset: Str, parts: [Text]) -> Reply {
-  expect put_offset(owner, offset).status() == 200
-  new_sheet(owner, parts)
 }
 
 test "a sheet's depths have the offset of when it was sent, and its angles don't" with scenarios {
@@ -175,44 +169,5 @@ test "a sheet teaches the same, whatever the offset was or is now" with scenario
     expect_conflict(measure(ann, job, "179", bend: 1), "not_bent")
     expect measure(ann, job, "90.42").json_at("springback_deg") == "1.70"
     expect sheet_at(ann, "0", [bracket("90")]).json_at("parts.0.bends.0.depth_mm") == "6.26"
-  })
-}
-
-test "a shop can forget what a wrong offset taught, so that it isn't corrected twice"
-    with scenarios {
-  with_server(() => {
-    (ann, part) = (open_as_owner("ann", percent: "16"), bracket("90,120"))
-    b = sheet_at(ann, "0", [part])
-    reports = List.filled_by(5, _ => measure(ann, b.text_at("id"), "91.30"))
-    expect reports[4].json_at("springback_deg") == "2.76"
-    put_material(ann, s235(percent: "16"), name: "S355")
-    other = sheet_at(ann, "0", [bracket("90,120", material: "S355")]).text_at("id")
-    expect measure(ann, other, "90.42").json_at("springback_deg") == "1.70"
-
-    twice = sheet_at(ann, "0.1", [part])
-    expect twice.json_at("parts.0.bends.0")
-      == `{"target_deg":90.00,"refused":"bottoms_out","nearest_deg":90.87}`
-    expect twice.json_at("parts.0.bends.1.depth_mm") == "4.27"
-
-    expect [forget(with_key("ann", create_key(ann))), forget(sign_up("bo"))] == [401, 404]
-    expect forget(ann, "S275") == 404
-    expect ann.get("/materials/S235/springback").int_at("items.size") == 1
-    materials = ann.get("/materials").body
-    expect [forget(ann), forget(ann)] == [204, 204]
-
-    for _ in 0..2 {
-      expect ann.get("/materials/S235/springback").int_at("items.size") == 0
-      expect ann.get("/materials").body == materials
-      expect ann.get("/materials/S355/springback").json_at("items.0.springback_deg") == "1.70"
-      for sheet in [b, twice] {
-        expect ann.get("/jobs/{sheet.text_at("id")}").body == sheet.body
-      }
-
-      expect new_sheet(ann, [part]).json_at("parts.0.bends")
-        == `[{"target_deg":90.00,"depth_mm":6.34,"predicted_deg":90.02},`
-          + `{"target_deg":120.00,"depth_mm":4.21,"predicted_deg":120.06}]`
-      kill()
-      start([])
-    }
   })
 }
