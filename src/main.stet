@@ -22,6 +22,7 @@ import ./measurements
 import ./shops
 import ./springback
 import ./state { database }
+import ./trials
 import ./workers
 
 // A saved row can only be read for its own shop. That takes this claim and those in access.stet.
@@ -45,6 +46,7 @@ fn add_routes(edit router: http.Router<Text>) {
   materials.add_routes(edit router)
   bend_jobs.add_routes(edit router)
   measurements.add_routes(edit router)
+  trials.add_routes(edit router)
   learned.add_routes(edit router)
   workers.start(edit router)
   router.health("/healthz", () => true)

@@ -1,4 +1,4 @@
-// The routes for the angles that operators measure.
+// The route that learns springback from an angle that an operator measured.
 import error
 import json { Json }
 import server/http { Request, Response, SignedIn }
@@ -9,36 +9,36 @@ import ./geometry { Setup }
 import ./keys { keys_allowed }
 import ./learned { learned_view }
 import ./parts { Part }
-import ./radius { Trial }
 import ./solver { Conditions }
 import ./springback { Material }
 import ./state { Learned, State, database }
-import ./units { Angle, Percent, Radius, Travel }
+import ./units { Angle, Radius, Travel }
 
 // A bend that's more open than this has too little springback for a protractor to tell.
 const most_open_target: Angle = 135
 
 pub fn add_routes(edit router: http.Router<Text>) {
-  router.with(keys_allowed, group => {
-    group.write("POST /jobs/:id/measurements", record)
-    group.read("POST /jobs/:id/radius", find_radius)
-  })
+  router.with(keys_allowed, group => group.write("POST /jobs/:id/measurements", record))
 }
 
 // `part` and `bend` are positions on the job's setup sheet, counted from 0.
-data Measurement is Json { part: Size, bend: Size, angle_deg: Angle }
+pub data Measurement { part: Size, bend: Size, angle_deg: Angle }
+pub Measurement is Json
 
-// `known` is today's springback for the part's setup, and `predicted` is the angle that it gives.
-data MeasuredBend {
-  part: Part,
-  material: Material,
-  travel: Travel,
-  known: Learned,
-  predicted: Angle,
-}
+// A bend that was made from a sheet. `material` is as the shop has it today.
+pub data MeasuredBend { part: Part, material: Material, travel: Travel }
 
-// Finds the bend that was measured, and refuses one that nothing can be learned from.
-fn measured_bend(state: State, viewer: Viewer, id: Str, sent: Measurement) -> MeasuredBend {
+// Today's springback for a bend's setup, and the angle that it predicts for that bend.
+pub data Expectation { known: Learned, predicted: Angle }
+
+// Finds the bend that was measured, and refuses one that nothing can be learned from. Trials use
+// this too, so that they're refused alike.
+pub fn measured_bend(
+  state: State,
+  viewer: Viewer,
+  id: Str,
+  sent: Measurement,
+) -> (MeasuredBend, Expectation) {
   part = error.found(viewer.part(state, id, sent.part))
   bend = error.found(part.bends.get(sent.bend))
   some(:solved(travel, _)) =
@@ -59,7 +59,7 @@ fn measured_bend(state: State, viewer: Viewer, id: Str, sent: Measurement) -> Me
     fail error.conflict("That bend is too slight to show its springback.", code: "too_slight")
   }
 
-  MeasuredBend { part, material, travel, known, predicted }
+  (MeasuredBend { part, material, travel }, Expectation { known, predicted })
 }
 
 // What a measurement or a trial is judged by doesn't depend on any shop's present settings.
@@ -70,9 +70,9 @@ pub proof fn settings_change_no_measurement(
   id: Str,
   sent: Measurement,
 ) {
-  claim if measured_bend(state, viewer, id, sent) returns bend {
+  claim if measured_bend(state, viewer, id, sent) returns found {
     measured_bend(State { ..state, shops: other.shops }, viewer, id, sent) returns same
-      and same == bend
+      and same == found
   }
 }
 
@@ -91,15 +91,15 @@ fn record(caller: SignedIn<Text>, request: Request, id: Str, sent: Measurement) 
     }
 
     viewer = access.writer_for(tx)
-    MeasuredBend { part, material, known, predicted, .. } = measured_bend(state, viewer, id, sent)
+    (bend, Expectation { known, predicted }) = measured_bend(state, viewer, id, sent)
     learned = Learned {
-      springback: material.learn(known.springback, predicted, sent.angle_deg),
+      springback: bend.material.learn(known.springback, predicted, sent.angle_deg),
       measurements: known.measurements + 1,
     }
 
-    key = viewer.learned_key(part.material, part.conditions.setup)
+    key = viewer.learned_key(bend.part.material, bend.part.conditions.setup)
     state.learned.put(key, Private(tx.user_id, learned))
-    http.json_of(200, learned_view(material, key.2, learned))
+    http.json_of(200, learned_view(bend.material, key.2, learned))
   })
 }
 
@@ -111,38 +111,4 @@ spec fn target_of(state: State, viewer: Viewer, job: Str, part: Size, bend: Size
 spec fn radius_of(state: State, viewer: Viewer, job: Str, part: Size) -> Radius? {
   stored = try state.parts.row((viewer.shop_id(), job, part))
   (try viewer.peek(stored)).conditions.setup.inside_radius
-}
-
-data FitView is Json { radius_percent: Percent, inside_radius_mm: Radius, predicted_deg: Angle }
-
-fn find_radius(caller: SignedIn<Text>, request: Request, id: Str, sent: Measurement) -> FitView {
-  database.read(request, state => {
-    bend = measured_bend(state, access.viewer_for(caller), id, sent)
-
-    // What was learned at the sheet's radius may have absorbed some of that radius's error.
-    conditions = Conditions { ..bend.part.conditions, springback: bend.material.initial }
-    trial = Trial {
-      conditions,
-      highest_springback: bend.material.highest,
-      travel: bend.travel,
-      measured: sent.angle_deg,
-    }
-
-    match trial.find_percent() {
-      :found(fit) => FitView {
-        radius_percent: fit.percent,
-        inside_radius_mm: fit.inside_radius,
-        predicted_deg: fit.predicted,
-      }
-      :too_sharp => fail error.conflict(
-        "That sheet may have met the die's faces, so try a more open bend.",
-        code: "too_sharp",
-      )
-      :no_fit => fail error.conflict("No percentage gives that angle.", code: "no_fit")
-      :punch_decides => fail error.conflict(
-        "That sheet wrapped the punch, so try a sharper punch or a wider V.",
-        code: "punch_decides",
-      )
-    }
-  })
 }
