@@ -5,6 +5,14 @@ import ./samples { steel, usual, v16 }
 import ./solver { Conditions, Outcome }
 import ./units { Millimetres, Travel }
 
+// Returns the rule that `shop` breaks by making this edit, if any.
+fn broken_rule(before: State, shop: Str, make_edit: fn(edit State)) -> Text? {
+  var after = copy before, tx = saved_state.fake_tx(shop, Moment.epoch())
+  make_edit(edit after)
+  saved_state.run_rules(before, after, edit tx)
+  tx.broken_rule.map(name => "{name}")
+}
+
 // Returns whether the rules let `shop` make this edit to Ann's rows. She has `steel`, and has
 // learned a springback of 2.75 for it on `v16`.
 fn is_allowed(shop: Str, make_edit: fn(edit State)) -> Bool {
@@ -12,10 +20,7 @@ fn is_allowed(shop: Str, make_edit: fn(edit State)) -> Bool {
   before.shops.put("ann", Private("ann", Shop {}))
   add_material(edit before, "S235")
   learn(edit before, v16, 2.75)
-  var after = copy before, tx = saved_state.fake_tx(shop, Moment.epoch())
-  make_edit(edit after)
-  saved_state.run_rules(before, after, edit tx)
-  tx.broken_rule is none
+  broken_rule(before, shop, make_edit) is none
 }
 
 fn add_material(edit state: State, name: Str) {
@@ -134,10 +139,7 @@ const not_fixed = "a sheet changes only by getting its outcomes"
 fn broken_by(stage: Stage, make_edit: fn(edit State), shop: Str = "ann") -> Text? {
   var before = State {}
   put_sheet(edit before, stage)
-  var after = copy before, tx = saved_state.fake_tx(shop, Moment.epoch())
-  make_edit(edit after)
-  saved_state.run_rules(before, after, edit tx)
-  tx.broken_rule.map(name => "{name}")
+  broken_rule(before, shop, make_edit)
 }
 
 fn put_job(edit state: State, stage: Stage) {
