@@ -71,6 +71,8 @@ MediumJobs is jobs.Queue {
   Value = JobKey
 }
 
+// Queued jobs are saved under their queue's name, and renaming it would leave them unsolved. This
+// one keeps the name that it had when it was the only queue.
 LargeJobs is jobs.Queue {
   name = "unsolved"
   Value = JobKey
