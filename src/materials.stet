@@ -20,21 +20,9 @@ pub fn add_routes(edit router: http.Router<Text>) {
   router.write("DELETE /materials/:name", delete)
 }
 
-data NamedMaterial is Json { name: Text, material: format.Flat<Material> }
-
-fn list(caller: SignedIn<Text>, request: Request, wanted: Wanted) -> Page<NamedMaterial> {
-  database.read(request, state => {
-    viewer = access.viewer_for(caller)
-    rows = state.materials.all().under(viewer.shop_id())
-    page = rows.page(wanted.from, wanted.limit, ((_, name), stored) => {
-      NamedMaterial { name, material: format.Flat(viewer.open(stored)) }
-    })
-
-    Page { items: page.items, next: page.next }
-  })
-}
-
-data NewMaterial {
+// A material in a request or a reply. Only a request may leave out the percentage. `Material` has
+// the same rule, for the proofs and the saved rows, but only this one refuses a request.
+data MaterialJson {
   min_springback_deg: Springback,
   initial_springback_deg: Springback,
   max_springback_deg: Springback,
@@ -44,10 +32,10 @@ data NewMaterial {
   where min_springback_deg <= initial_springback_deg <= max_springback_deg,
     "has to have its initial springback within its bounds"
 
-NewMaterial is Json { null_is_none = false }
+MaterialJson is Json { null_is_none = false }
 
 // `present` is the material that has this one's name, if there is one.
-fn NewMaterial.replacing(self, present: Material?) -> Material {
+fn MaterialJson.replacing(self, present: Material?) -> Material {
   Material {
     lowest: @min_springback_deg,
     initial: @initial_springback_deg,
@@ -57,14 +45,40 @@ fn NewMaterial.replacing(self, present: Material?) -> Material {
   }
 }
 
-fn put(caller: SignedIn<Text>, request: Request, name: Str, sent: NewMaterial) -> Response {
+data MaterialView is Json { name: Text, material: format.Flat<MaterialJson> }
+
+fn material_view(name: Str, material: Material) -> MaterialView {
+  fields = MaterialJson {
+    min_springback_deg: material.lowest,
+    initial_springback_deg: material.initial,
+    max_springback_deg: material.highest,
+    max_step_deg: material.max_step,
+    radius_percent: material.radius_percent,
+  }
+
+  MaterialView { name, material: format.Flat(fields) }
+}
+
+fn list(caller: SignedIn<Text>, request: Request, wanted: Wanted) -> Page<MaterialView> {
+  database.read(request, state => {
+    viewer = access.viewer_for(caller)
+    rows = state.materials.all().under(viewer.shop_id())
+    page = rows.page(wanted.from, wanted.limit, ((_, name), stored) => {
+      material_view(name, viewer.open(stored))
+    })
+
+    Page { items: page.items, next: page.next }
+  })
+}
+
+fn put(caller: SignedIn<Text>, request: Request, name: Str, sent: MaterialJson) -> Response {
   _ = error.check_field("name", MaterialName.of(name), "must have 1 to 64 bytes, and no slash")
   database.write(request, caller, (state, tx) => {
     viewer = access.writer_for(tx)
     material = sent.replacing(viewer.material(state, name))
     state.materials.put((tx.user_id, name), Private(tx.user_id, material))
     pull_into_bounds(edit state.learned, viewer, name, material)
-    http.json_of(200, NamedMaterial { name, material: format.Flat(material) })
+    http.json_of(200, material_view(name, material))
   })
 }
 

@@ -1,5 +1,4 @@
 // How springback is learned from measured angles, within what a shop allows for the material.
-import json { Json }
 import ./units { Angle, Degrees, Percent, Springback }
 
 pub type Step = Degrees where 0 <= it <= 55
@@ -11,14 +10,7 @@ pub data Material {
   highest: Springback,
   max_step: Step,
   radius_percent: Percent = 0,
-} where lowest <= initial <= highest, "has to have its initial springback within its bounds"
-
-pub Material is Json {
-  lowest as "min_springback_deg"
-  initial as "initial_springback_deg"
-  highest as "max_springback_deg"
-  max_step as "max_step_deg"
-}
+} where lowest <= initial <= highest
 
 pub fn Material.allows(self, springback: Springback) -> Bool { @lowest <= springback <= @highest }
 
